@@ -1,0 +1,18 @@
+# Notes
+
+## Open questions
+- Is the broker's note meant to be hidden until the ticket is pulled? The spec says only that the
+  "exposed end" carries it, so it's on the end that always sticks out. What the loan was for stays
+  hidden until the pull.
+
+## What must always hold
+1. I never see past the ticket. It fills the whole silhouette, and the basket, at both ends of its
+   travel and all the way between, even if I cut a little crooked.
+2. With the ticket pushed in, the shadow is all dark and the basket is empty. With it pulled, the
+   hole is all floorboards and the basket shows what the loan bought.
+3. The ticket slides freely, stops at both ends, and can't fall out.
+4. Every tab meets its mate when I fold as the sheet says, and no glue touches the ticket.
+5. No cut frees anything but the shop, the ticket, the counter and the scrap from the basket. The
+   customer stays on by both heels, and has no part too thin to cut.
+6. The same name and seed always give me the same shop.
+7. Whatever name I give is on the ticket, and can't spoil the sheet.
