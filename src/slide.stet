@@ -1,0 +1,125 @@
+// The mechanism. The floor and the base fold into a flat sleeve, with the ticket inside. The left
+// wall closes one end of it, and two stops narrow the other end to a mouth, which passes the
+// ticket's tongue but not its shoulders.
+//
+// The origin is the floor's back left corner, and y runs toward the front. Points on the ticket are
+// given as they lie when it's pushed in.
+import ./geometry { Point, Rect, mm }
+
+pub const floor = Rect { left: 0, top: 0, right: 92 * mm, bottom: 96 * mm }
+pub const travel = 43 * mm
+pub const stop_width = 6 * mm
+
+// The gap on each side of the ticket, which lets it slide.
+const clearance = 60
+
+// How far the ticket may be from its true place, through that gap and a crooked cut or fold.
+pub const slack = 2 * mm
+
+pub const ticket_body = Rect {
+  left: 0,
+  top: clearance,
+  right: floor.right - travel,
+  bottom: floor.bottom - clearance,
+}
+
+pub const ticket_tongue = Rect {
+  left: ticket_body.right,
+  top: stop_width + clearance,
+  right: floor.right + 30 * mm,
+  bottom: floor.bottom - stop_width - clearance,
+}
+
+// The two holes in the floor. Each may have any shape that stays within its bounds.
+pub table Opening | bounds: Rect {
+  shadow          | Rect { left: 47 * mm, top: 9 * mm, right: 86 * mm, bottom: 61 * mm }
+  basket          | Rect { left: 47 * mm, top: 66 * mm, right: 85 * mm, bottom: 87 * mm }
+}
+
+// The four pictures on the ticket, with the hole and the pull that each one is for.
+pub table Patch | opening: Opening | pull: Int {
+  darkness      | :shadow          | 0
+  floorboards   | :shadow          | travel
+  empty_basket  | :basket          | 0
+  purchase      | :basket          | travel
+}
+
+// Returns the part of the ticket that this picture is painted on.
+pub fn Patch.area(self) -> Rect { @opening.bounds.grown(slack).moved(-@pull, 0) }
+
+// Returns the line that the ticket is cut along.
+pub fn ticket_outline() -> List<Point> {
+  body = ticket_body.corners()
+  tongue = ticket_tongue.corners()
+  [body[0], body[1]] + tongue + [body[2], body[3]]
+}
+
+spec fn is_within(area: Rect, x: Int, y: Int) -> Bool {
+  area.left <= x <= area.right and area.top <= y <= area.bottom
+}
+
+spec fn is_on_ticket(x: Int, y: Int) -> Bool {
+  is_within(ticket_body, x, y) or is_within(ticket_tongue, x, y)
+}
+
+// Whether this picture, and no other, is painted at a point of the ticket.
+spec fn shows_only(patch: Patch, x: Int, y: Int) -> Bool {
+  every other: Patch { is_within(other.area(), x, y) == (other == patch) }
+}
+
+// Whether a point is past a side of the sleeve, past its closed end, or out through a stop.
+spec fn is_through_paper(x: Int, y: Int) -> Bool {
+  is_in_mouth = floor.top + stop_width < y < floor.bottom - stop_width
+  x < floor.left or y <= floor.top or y >= floor.bottom or (x > floor.right and not is_in_mouth)
+}
+
+// There's ticket under every point of both holes, however far it's pulled, even if it's 2 mm out.
+pub proof fn ticket_fills_the_holes(hole: Opening, at: Point, pull: Int, error: Point) {
+  require hole.bounds.has(at), 0 <= pull <= travel
+  require -200 <= error.x <= 200, -200 <= error.y <= 200
+  claim is_on_ticket(at.x - pull + error.x, at.y + error.y)
+}
+
+// At each end of the travel, each hole shows just the right picture, if it's less than 2 mm out.
+pub proof fn holes_show_the_right_pictures(at: Point, error: Point) {
+  require -200 < error.x < 200, -200 < error.y < 200
+  claim if Opening.shadow.bounds.has(at) {
+    shows_only(:darkness, at.x + error.x, at.y + error.y)
+      and shows_only(:floorboards, at.x - travel + error.x, at.y + error.y)
+  }
+
+  claim if Opening.basket.bounds.has(at) {
+    shows_only(:empty_basket, at.x + error.x, at.y + error.y)
+      and shows_only(:purchase, at.x - travel + error.x, at.y + error.y)
+  }
+}
+
+// Nothing is in the ticket's way along its travel, with half a millimeter to spare on each side.
+pub proof fn ticket_slides_freely(at: Point, pull: Int, drift: Int) {
+  require 0 <= pull <= travel, -50 <= drift <= 50
+  claim if is_on_ticket(at.x, at.y) { not is_through_paper(at.x + pull, at.y + drift) }
+}
+
+// It can't go past either end: its heel meets the wall, and 4 mm of each shoulder meets a stop.
+pub proof fn ticket_stops_at_both_ends(pull: Int, along: Int) {
+  require 0 <= along <= 400
+  claim every y in [ticket_body.top + along, ticket_body.bottom - along] {
+    is_on_ticket(ticket_body.left, y)
+      and is_on_ticket(ticket_body.right, y)
+      and (if pull < 0 { is_through_paper(ticket_body.left + pull, y) })
+      and (if pull > travel { is_through_paper(ticket_body.right + pull, y) })
+  }
+}
+
+test "the ticket's outline goes around its body and its tongue" {
+  expect ticket_outline().map(point => (point.x, point.y)) == [
+    (0, 60),
+    (4900, 60),
+    (4900, 660),
+    (12200, 660),
+    (12200, 8940),
+    (4900, 8940),
+    (4900, 9540),
+    (0, 9540),
+  ]
+}
