@@ -13,9 +13,9 @@ pub table Outfit | inseam: F64 | profile: Str {
 
 // `profile` runs from the waist to the shoulder.
 pub table Arm | profile: Str {
-  hanging     | "6.8,23.8 9.7,20.4 ~9.8,17.4 11.6,17.6 ~13.4,18.2 12.5,21.2 ~10.4,31.4 6,33.3"
+  hanging     | "6.8,22.4 ~7.2,24.2 8.4,22.6 9.7,20.4 ~9.8,17.4 11.6,17.6 ~13.4,18.2 12.5,21.2 ~10.4,31.4 6,33.3"
   pocketed    | "~10.5,22.6 11.4,25.6 ~9.6,32 6,33.3"
-  asking      | "6.8,24 9,22.4 12.2,22.3 ~15.2,21.6 15.1,24 ~14.8,26 12.2,25.4 10.4,26.2 ~9.6,32 6,33.3"
+  asking      | "6.8,22.6 ~7.4,24 9,22.6 12.2,22.3 ~15.2,21.6 15.1,24 ~14.8,26 12.2,25.4 10.4,26.2 ~9.6,32 6,33.3"
   waving      | "6.6,28 ~10,27 12.2,29.5 13.6,35.8 ~15.2,39.2 12.5,39.4 ~10,39.2 10.5,36.5 9.6,32.4 6,33.3"
 }
 

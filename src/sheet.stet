@@ -1,0 +1,77 @@
+// The printable sheet: the three pieces side by side, with their cuts and folds.
+import markup
+import ./customer { Customer }
+import ./holes
+import ./net { Fold, Panel, Piece, hinge_of }
+import ./sketch { Frame, Stroke, vec }
+import ./slide
+import ./svg
+
+// This is as wide as A4 and as tall as US Letter, so that it fits on either.
+const page_width = 210
+const page_height = 279
+
+const cut_color = "#f0503c"
+const fold_color = "#3fa9d8"
+
+table place_of(piece: Piece) -> Frame {
+  :shop    => Frame { origin: vec(104, 72) }
+  :counter => Frame { origin: vec(9, 264) }
+}
+
+// The ticket lies on its side, under the left wall.
+const ticket_place = Frame { origin: vec(102.4, 82), x_axis: vec(0, 1), y_axis: vec(-1, 0) }
+
+table dashes_for(fold: Fold) -> Str {
+  :valley   => "1.2 1.2"
+  :mountain => "2.6 1 0.1 1"
+  :wrap     => "0.1 0.8"
+}
+
+pub fn draw(name: Str, customer: Customer) -> Text {
+  layers = [
+    svg.group("folds", Fold.all.map(fold => fold_line(creases(customer, fold), fold))),
+    svg.group("cuts", [cut_line(cuts(customer))]),
+  ]
+
+  svg.document(page_width, page_height, "The Shadow Pawnshop: {name}", "{layers}")
+}
+
+fn cut_line(strokes: [Stroke]) -> Html { svg.line(strokes, cut_color, 0.18) }
+
+fn fold_line(strokes: [Stroke], fold: Fold) -> Html {
+  svg.line(strokes, fold_color, 0.28, dashes: dashes_for(fold))
+}
+
+fn cuts(customer: Customer) -> List<Stroke> {
+  silhouette = customer.silhouette()
+  in_floor = [
+    svg.stroke_of(silhouette.around),
+    svg.stroke_of(silhouette.between_legs),
+    svg.closed(holes.basket().edge),
+  ]
+
+  Piece.all.map(piece => on_page(place_of(piece), svg.closed(piece.outline())))
+    + [on_page(ticket_place, svg.closed(slide.ticket_outline()))]
+    + in_floor.map(cut => on_page(place_of(:shop), cut))
+}
+
+fn creases(customer: Customer, fold: Fold) -> List<Stroke> {
+  var creases = List<Stroke>()
+  for panel in Panel.all {
+    if hinge_of(panel) is some(hinge) and hinge.fold == fold {
+      outline = panel.outline()
+      creases.push(on_page(place_of(panel.piece), svg.stroke_of([outline[0], outline[3]])))
+    }
+  }
+
+  if fold == :valley {
+    for heel in customer.silhouette().heels() {
+      creases.push(on_page(place_of(:shop), svg.stroke_of(heel)))
+    }
+  }
+
+  creases
+}
+
+fn on_page(frame: Frame, stroke: Stroke) -> Stroke { stroke.map(at => frame.place(at)) }
