@@ -15,7 +15,7 @@ Options is cli.Cli { name as "NAME", seed as "SEED", out as "-o --out FILE" }
 fn main() -> u8 {
   options = cli.read<Options>("pawnshop") catch e { return cli.report(e) }
   story = Story(options.name, options.seed)
-  picture = sheet.draw(story.name, story.customer)
+  picture = sheet.draw(story)
   io.save_or_print(options.out?.path(), add => add(picture)) catch e {
     return io.report(1, "pawnshop: {e}")
   }

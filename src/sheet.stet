@@ -4,7 +4,9 @@ import ./customer { Customer }
 import ./holes
 import ./net { Fold, Panel, Piece, hinge_of }
 import ./sketch { Frame, Stroke, vec }
+import ./pieces
 import ./slide
+import ./story { Story }
 import ./svg
 
 // This is as wide as A4 and as tall as US Letter, so that it fits on either.
@@ -28,13 +30,18 @@ table dashes_for(fold: Fold) -> Str {
   :wrap     => "0.1 0.8"
 }
 
-pub fn draw(name: Str, customer: Customer) -> Text {
+pub fn draw(story: Story) -> Text {
+  customer = story.customer
   layers = [
+    svg.group(
+      "pictures",
+      Piece.all.map(piece => svg.placed(place_of(piece), pieces.draw(piece, story))),
+    ),
     svg.group("folds", Fold.all.map(fold => fold_line(creases(customer, fold), fold))),
     svg.group("cuts", [cut_line(cuts(customer))]),
   ]
 
-  svg.document(page_width, page_height, "The Shadow Pawnshop: {name}", "{layers}")
+  svg.document(page_width, page_height, "The Shadow Pawnshop: {story.name}", "{layers}")
 }
 
 fn cut_line(strokes: [Stroke]) -> Html { svg.line(strokes, cut_color, 0.18) }

@@ -1,5 +1,4 @@
 // These tests cut up the finished SVG, so they know nothing of how its lines were worked out.
-import ./story
 import ./sketch { Vec }
 
 fn printed_cuts(page: Str) -> List<Stroke> {
@@ -58,8 +57,8 @@ fn Paper.scrap_at(self, frame: Frame, at: Vec) -> Int { @cells[cell_at(frame.pla
 
 test "cutting frees the shop, the ticket, the counter and the basket's middle, and nothing else" {
   set_time_limit(120s)
-  customer = story.Story("Ada", each(0..12)).customer
-  paper = cut_up(draw("Ada", customer))
+  story = Story("Ada", each(0..12))
+  paper = cut_up(draw(story))
   shop = paper.scrap_at(place_of(:shop), vec(5, 50))
   counter = paper.scrap_at(place_of(:counter), vec(5, -5))
   ticket = paper.scrap_at(ticket_place, vec(5, 50))
@@ -74,11 +73,11 @@ test "cutting frees the shop, the ticket, the counter and the basket's middle, a
   }
 
   expect paper.scrap_at(ticket_place, vec(120, 50)) == ticket
-  expect paper.scrap_at(place_of(:shop), customer.frame().place(vec(0, 40))) == shop
+  expect paper.scrap_at(place_of(:shop), story.customer.frame().place(vec(0, 40))) == shop
 }
 
 test "every cut is at least 7 mm from the edge of the paper" {
-  for stroke in printed_cuts(draw("Ada", story.Story("Ada", 1).customer)) {
+  for stroke in printed_cuts(draw(Story("Ada", 1))) {
     expect stroke.all(at => 7 <= at.x <= 203 and 7 <= at.y <= 272)
   }
 }

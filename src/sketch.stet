@@ -95,7 +95,7 @@ fn parse_point(text: Str) -> Vec {
 
 // Returns the points between the ends of a quadratic curve.
 fn curve(from: Vec, toward: Vec, to: Vec) -> Stroke {
-  steps = 6
+  steps = if (to - from).length() > 15 { 14 } else { 6 }
   List.filled_by(steps - 1, i => {
     t = F64(i + 1) / F64(steps)
     from * ((1 - t) * (1 - t)) + toward * (2 * t * (1 - t)) + to * (t * t)

@@ -2,6 +2,7 @@
 import random
 import unicode
 import ./customer { Customer }
+import ./portrait { Looks }
 
 pub type Name = Text where is_name(it), "must be one line of text, and not blank"
 
@@ -14,12 +15,12 @@ fn is_allowed_in_name(c: Char) -> Bool {
   Int(c) is not 0..=0x1f | 0x7f..=0x9f | 0x2028 | 0x2029 | 0xfffe | 0xffff
 }
 
-pub data Story { name: Text, seed: Int, customer: Customer }
+pub data Story { name: Text, seed: Int, customer: Customer, looks: Looks }
 
 pub fn Story.new(given_name: Name, seed: Int) -> Story {
   name = unicode.words(unicode.nfc(given_name)).join(" ")
   var rng = random.stream(hash(name), seed)
-  Story { name, seed, customer: Customer.invent(edit rng) }
+  Story { name, seed, customer: Customer.invent(edit rng), looks: Looks.invent(edit rng) }
 }
 
 // This is FNV-1a. Changing it would give everyone a different shop.
