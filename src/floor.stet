@@ -23,7 +23,7 @@ pub fn draw(story: Story) -> Html {
 // The boards run the same way as the ticket, so that their seams meet however far it's pulled.
 pub fn boards(story: Story) -> Html {
   at = Frame { origin: vec(0, 0) }
-  var rng = random.new(story.seed)
+  var rng = random.new(story.decor_seed)
   var seams = "", veins = ""
   for row in 0..12 {
     top = F64(row * 8)

@@ -1,7 +1,8 @@
 // Everything that the name and the seed decide.
 import random
 import unicode
-import ./customer { Customer }
+import ./customer { Customer, pick }
+import ./needs { Need }
 import ./portrait { Looks }
 
 pub type Name = Text where is_name(it), "must be one line of text, and not blank"
@@ -15,12 +16,64 @@ fn is_allowed_in_name(c: Char) -> Bool {
   Int(c) is not 0..=0x1f | 0x7f..=0x9f | 0x2028 | 0x2029 | 0xfffe | 0xffff
 }
 
-pub data Story { name: Text, seed: Int, customer: Customer, looks: Looks }
+pub data Story {
+  name: Text,
+  seed: Int,
+  customer: Customer,
+  looks: Looks,
+  need: Need,
+  pence_lent: Int,
+  ticket_number: Int,
+  note: Text,
+  decor_seed: Int,  // This is for whatever else varies in the shop, such as the floorboards.
+}
+
+// The broker's note says where the shadow is kept, and then how it's getting on.
+const lodgings: List<Text> = [
+  "Kept by the stove.",
+  "Folded in three, with lavender.",
+  "Top shelf, out of the sun.",
+  "Hung behind the door.",
+  "Sleeps under the cat.",
+  "Shares a shelf with a bishop's.",
+  "Aired on Tuesdays.",
+  "Kept near the window, by request.",
+  "Darned at the left heel, no charge.",
+  "Pressed in the big atlas.",
+  "Will not stay folded.",
+  "Has the drawer with the string.",
+]
+
+const habits: List<Text> = [
+  "Misses you around four.",
+  "Gets up when the bell rings.",
+  "Grows long in the evenings.",
+  "Still does your walk.",
+  "Waves at anyone in your hat.",
+  "Very small and quiet at noon.",
+  "Afraid of the dark. Lamp left on.",
+  "Followed me home once.",
+  "Does rabbits for the others.",
+  "Asks if you are eating.",
+  "Points toward your street.",
+  "Says not to hurry. Does not mean it.",
+]
 
 pub fn Story.new(given_name: Name, seed: Int) -> Story {
   name = unicode.words(unicode.nfc(given_name)).join(" ")
   var rng = random.stream(hash(name), seed)
-  Story { name, seed, customer: Customer.invent(edit rng), looks: Looks.invent(edit rng) }
+  need = pick(edit rng, Need.all)
+  Story {
+    name,
+    seed,
+    customer: Customer.invent(edit rng),
+    looks: Looks.invent(edit rng),
+    need,
+    pence_lent: need.pence + 3 * rng.below(4),
+    ticket_number: rng.between(100, 9999),
+    note: "{pick(edit rng, lodgings)} {pick(edit rng, habits)}",
+    decor_seed: rng.below(1 << 60),
+  }
 }
 
 // This is FNV-1a. Changing it would give everyone a different shop.
@@ -37,4 +90,9 @@ test "spacing, and how an accent is encoded, don't change the story" {
 test "the name and the seed each change who comes in" {
   expect Set.of(List.filled_by(40, seed => "{Story("Ada", seed - 20).customer}")).size > 30
   expect Set.of(List.filled_by(40, n => "{Story("Ada {n}", 1).customer}")).size > 30
+}
+
+test "every need comes up" {
+  needs = List.filled_by(200, seed => Story("Ada", seed).need)
+  expect Need.all.all(need => needs.has(need))
 }
