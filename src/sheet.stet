@@ -8,6 +8,7 @@ import ./pieces
 import ./slide
 import ./story { Story }
 import ./svg
+import ./ticket
 
 // This is as wide as A4 and as tall as US Letter, so that it fits on either.
 const page_width = 210
@@ -33,15 +34,17 @@ table dashes_for(fold: Fold) -> Str {
 pub fn draw(story: Story) -> Text {
   customer = story.customer
   layers = [
-    svg.group(
-      "pictures",
-      Piece.all.map(piece => svg.placed(place_of(piece), pieces.draw(piece, story))),
-    ),
+    svg.group("pictures", pictures(story)),
     svg.group("folds", Fold.all.map(fold => fold_line(creases(customer, fold), fold))),
     svg.group("cuts", [cut_line(cuts(customer))]),
   ]
 
   svg.document(page_width, page_height, "The Shadow Pawnshop: {story.name}", "{layers}")
+}
+
+fn pictures(story: Story) -> List<Html> {
+  Piece.all.map(piece => svg.placed(place_of(piece), pieces.draw(piece, story)))
+    + [svg.placed(ticket_place, ticket.draw(story))]
 }
 
 fn cut_line(strokes: [Stroke]) -> Html { svg.line(strokes, cut_color, 0.18) }
