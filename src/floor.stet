@@ -14,7 +14,7 @@ pub fn draw(story: Story) -> Html {
     svg.clipped("floor", [svg.around(slide.floor)], boards(story)),
     basket(holes.basket_frame()),
     portrait.draw(story.customer, story.looks),
-    chalk.grain(slide.floor),
+    cat(Frame.upright(vec(15, 36))),
   ]
 
   "{marks}"
@@ -95,6 +95,26 @@ fn basket(at: Frame) -> Html {
     shape(at, rim, :brown, 0.7),
     svg.line(at.scaled(0.95, 0.925).strokes(rim), Chalk.yellow.color, 0.9, 0.8, "0.7 1.6"),
     svg.fill([svg.closed(holes.basket().edge)], "white"),
+  ]
+
+  "{marks}"
+}
+
+// The cat is seen from above, curled up in front of the stove.
+fn cat(at: Frame) -> Html {
+  marks = [
+    shape(at, "@0,0,11,9", :rose, 0.15),
+    line(at, "@0,0,9.6,7.7", :rose, 0.2),
+    shape(at, "@-.6,.6,6.6,5", :orange, 0.55),
+    line(at, "-4.6,4.4 -3.4,2.2 | -1.8,5.4 -1.4,2.8 | 1.2,5.2 .6,3 | -6.8,2 -4.8,.8", :slate, 0.5),
+    line(at, "-6.8,-1 ~-6,-6.4 1,-5.8", :orange, 1.5),
+    shape(
+      at,
+      "1,0 1,2.8 3,1.2 4.6,1.2 6.8,2.6 6.6,-.2 ~7.8,-4.2 3.8,-4.2 ~-.2,-4.2 z",
+      :orange,
+      0.85,
+    ),
+    line(at, "1.8,-1.2 ~2.5,-2 3.2,-1.2 | 4.4,-1.2 ~5.1,-2 5.8,-1.2 | @3.8,-2.6,.12", :slate, 0.24),
   ]
 
   "{marks}"
