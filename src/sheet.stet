@@ -1,7 +1,9 @@
 // The printable sheet: the three pieces side by side, with their cuts and folds.
 import markup
 import ./customer { Customer }
+import ./directions
 import ./holes
+import ./lettering
 import ./net { Fold, Panel, Piece, hinge_of }
 import ./sketch { Frame, Stroke, vec }
 import ./pieces
@@ -35,6 +37,11 @@ pub fn draw(story: Story) -> Text {
   customer = story.customer
   layers = [
     svg.group("pictures", pictures(story)),
+    svg.group(
+      "directions",
+      Piece.all.map(piece => svg.placed(place_of(piece), directions.draw(piece))),
+    ),
+    svg.group("key", key(story)),
     svg.group("folds", Fold.all.map(fold => fold_line(creases(customer, fold), fold))),
     svg.group("cuts", [cut_line(cuts(customer))]),
   ]
@@ -45,6 +52,38 @@ pub fn draw(story: Story) -> Text {
 fn pictures(story: Story) -> List<Html> {
   Piece.all.map(piece => svg.placed(place_of(piece), pieces.draw(piece, story)))
     + [svg.placed(ticket_place, ticket.draw(story))]
+}
+
+table meaning_of(fold: Fold) -> Str {
+  :valley   => "fold toward you"
+  :mountain => "fold away"
+  :wrap     => "fold away, flat"
+}
+
+// This goes in the waste paper beside the counter.
+fn key(story: Story) -> List<Html> {
+  at = Frame.upright(vec(74, 230))
+  var marks: List<Html> = [
+    lettering.centered(Frame.upright(vec(54, 213)), "The Shadow Pawnshop", 4, :slate),
+    lettering.paragraph(
+      Frame.upright(vec(54, 218.4)),
+      "{story.name}, seed {story.seed}",
+      2.2,
+      88,
+      4,
+      :slate,
+    ),
+    cut_line(at.strokes("0,0 22,0")),
+    lettering.write(at.moved(0, -3.6), "cut", 2, :slate),
+  ]
+
+  for row, fold in Fold.all {
+    spot = at.moved(0, F64(row + 1) * -10)
+    marks.push(fold_line(spot.strokes("0,0 22,0"), fold))
+    marks.push(lettering.write(spot.moved(0, -3.6), meaning_of(fold), 2, :slate))
+  }
+
+  marks
 }
 
 fn cut_line(strokes: [Stroke]) -> Html { svg.line(strokes, cut_color, 0.18) }
