@@ -11,7 +11,7 @@ import ./svg
 
 pub fn draw(story: Story) -> Html {
   marks = [
-    svg.clipped("floor", [svg.around(slide.floor)], boards(story)),
+    svg.clipped("boards", [svg.around(slide.floor)], boards(story)),
     basket(holes.basket_frame()),
     portrait.draw(story.customer, story.looks),
     cat(Frame.upright(vec(15, 36))),

@@ -1,5 +1,6 @@
 import cli
 import io
+import ./preview
 import ./sheet
 import ./story { Name, Story }
 
@@ -7,6 +8,7 @@ import ./story { Name, Story }
 data Options {
   name: Name,      // the customer's name
   seed: Int,       // any whole number
+  preview: Bool,   // draw the folded model, before and after the pull, instead of the sheet
   out: cli.File?,  // save to this file instead of printing
 }
 
@@ -15,7 +17,7 @@ Options is cli.Cli { name as "NAME", seed as "SEED", out as "-o --out FILE" }
 fn main() -> u8 {
   options = cli.read<Options>("pawnshop") catch e { return cli.report(e) }
   story = Story(options.name, options.seed)
-  picture = sheet.draw(story)
+  picture = if options.preview { preview.draw(story) } else { sheet.draw(story) }
   io.save_or_print(options.out?.path(), add => add(picture)) catch e {
     return io.report(1, "pawnshop: {e}")
   }

@@ -30,3 +30,13 @@ test "a file that can't be saved is reported" with scenarios {
     }
   })
 }
+
+test "no two parts of the sheet, or of the preview, have the same id" with scenarios {
+  with_tool(() => {
+    for arguments in ["Ada 7", "Ada 7 --preview"] {
+      picture = run_command(arguments).stdout
+      ids = picture.split_text(" id='").list()[1..].map(rest => rest.cut('\'').0)
+      expect ids.size > 5 and ids.all(id => ids.count(other => other == id) == 1)
+    }
+  })
+}

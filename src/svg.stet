@@ -60,3 +60,6 @@ pub fn clipped(id: Literal, shapes: [Stroke], body: Html) -> Html {
 
     """
 }
+
+// Draws another copy of a group.
+pub fn reuse(id: Literal) -> Html { "<use href='#{id}'/>\n" }
