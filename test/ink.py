@@ -1,0 +1,92 @@
+#!/usr/bin/env python3
+"""Draws real sheets with Chromium, and looks through each hole at the ink on the ticket."""
+import os
+import re
+import shutil
+import struct
+import subprocess
+import sys
+import xml.etree.ElementTree as xml
+import zlib
+
+PIXELS_PER_MM = 96 / 25.4
+TRAVEL = 43
+SVG = "{http://www.w3.org/2000/svg}"
+
+
+def render(sheet):
+    """Returns a function that gives the brightness, from 0 to 255, at a point of the sheet."""
+    subprocess.run(
+        ["chromium", "--headless", "--no-sandbox", "--disable-gpu", "--user-data-dir=profile",
+         "--window-size=820,1000", "--screenshot=sheet.png", "file://" + os.path.abspath(sheet)],
+        check=True, capture_output=True, timeout=120)
+    png, at, packed = open("sheet.png", "rb").read(), 8, b""
+    while at < len(png):
+        size, kind = struct.unpack(">I4s", png[at:at + 8])
+        if kind == b"IDAT":
+            packed += png[at + 8:at + 8 + size]
+        at += size + 12
+
+    width, height, _, color_type = struct.unpack(">IIBB", png[16:26])
+    channels = {2: 3, 6: 4}[color_type]
+    data, stride, rows = zlib.decompress(packed), width * channels + 1, [[0] * (width + 1)]
+    for y in range(height):  # Only the green channel is unpacked.
+        method, above, row = data[y * stride], rows[-1], [0]
+        for x, byte in enumerate(data[y * stride + 2:(y + 1) * stride:channels]):
+            left, up, corner = row[x], above[x + 1], above[x]
+            if method == 4:
+                guess = min((left, up, corner), key=lambda near: abs(left + up - corner - near))
+            else:
+                guess = (0, left, up, (left + up) // 2)[method]
+            row.append((byte + guess) % 256)
+        rows.append(row)
+
+    return lambda x, y: rows[int(y * PIXELS_PER_MM) + 1][int(x * PIXELS_PER_MM) + 1]
+
+
+def points_in(edge):
+    """Returns the corners of a polygon, and a half-millimeter grid of the points inside it."""
+    points, sides = list(edge), list(zip(edge, edge[1:] + edge[:1]))
+    for row in range(2 * 279):
+        y = row / 2 + 0.003
+        xs = sorted(a + (c - a) * (y - b) / (d - b) for (a, b), (c, d) in sides if (b < y) != (d < y))
+        for start, end in zip(xs[::2], xs[1::2]):
+            points += [(start + step / 2, y) for step in range(int((end - start) * 2))]
+    return points
+
+
+def check(seed):
+    subprocess.run([os.environ["PROGRAM"], "Ada Finch", str(seed), "-o", "sheet.svg"], check=True)
+    path = xml.parse("sheet.svg").find(f"{SVG}g[@id='cuts']/{SVG}path").get("d")
+    _, _, _, around, between_legs, basket = [
+        [(float(x), float(y)) for x, y in re.findall(r"([\d.]+),([\d.]+)", cut)]
+        for cut in path.split("M")[1:]]
+    brightness = render("sheet.svg")
+
+    def seen_through(points, pull, error=(0, 0)):
+        # The floor's corner is at (104, 72) on the sheet, and the ticket lies on its side.
+        return [brightness(102.4 - (y - 72 + error[1]), 82 + x - 104 - pull + error[0])
+                for x, y in points]
+
+    shadow = points_in(around + between_legs[::-1])
+    assert len(shadow) > 1500
+    for error in [(0, 0), (1.5, 0), (-1.5, 0), (0, 1.5), (0, -1.5)]:
+        assert max(seen_through(shadow, 0, error)) < 20, f"seed {seed}: the shadow isn't all dark"
+        # Seams and nails are the darkest marks on the boards, and they're far lighter than slate.
+        pulled = seen_through(shadow, TRAVEL, error)
+        assert min(pulled) > 80 and sum(pulled) / len(pulled) > 190, f"seed {seed}: a shadow is left"
+
+    def share_of_bright_chalk(pull):
+        seen = seen_through(points_in(basket), pull)
+        return sum(value > 120 for value in seen) / len(seen)
+
+    assert share_of_bright_chalk(0) < 0.03, f"seed {seed}: the basket isn't empty"
+    assert share_of_bright_chalk(TRAVEL) > 0.06, f"seed {seed}: nothing was bought"
+
+
+if not shutil.which("chromium"):
+    open(os.environ["SKIP_FILE"], "w").write("Chromium isn't installed")
+    sys.exit(0)
+
+for seed in range(4):
+    check(seed)
