@@ -42,46 +42,39 @@ fn handwritten(text: Str) -> Writing? {
   Writing { strokes, width: max(x - letter_gap, 0) }
 }
 
-// Text in other scripts is set in a font, and is made to fit this estimate.
-fn width_of(text: Str, size: F64) -> F64 {
-  if handwritten(text) is some(writing) { return writing.width * size / capital_height }
-  F64(max(unicode.display_width(text), 1)) * size * 0.75
+// A word or a line, and its width at a size of 1.
+type Run { text: Text, width: F64 }
+
+// Text that has been measured, a word at a time. If any of it is outside the alphabet, it's all set
+// in a font, which is made to fit an estimate of its width.
+type Passage { words: List<Run>, gap: F64, is_handwritten: Bool }
+
+fn measure(text: Str) -> Passage {
+  words = text.words().list()
+  written = words.filter_map(word => {
+    Run { text: word, width: (try handwritten(word)).width / capital_height }
+  })
+
+  if written.size == words.size {
+    return Passage {
+      words: written,
+      gap: (letter_gap + word_gap) / capital_height,
+      is_handwritten: true,
+    }
+  }
+
+  estimated =
+    words.map(word => Run { text: word, width: F64(max(unicode.display_width(word), 1)) * 0.75 })
+  Passage { words: estimated, gap: 0.4, is_handwritten: false }
 }
 
-// Writes one line, starting at the frame's origin.
-pub fn write(frame: Frame, text: Str, size: F64, color: Chalk = :white) -> Html {
-  writing = handwritten(text) else return typeset(frame, text, size, color)
-  scale = size / capital_height
-  strokes = writing.strokes.map(stroke => stroke.map(at => {
-    frame.place(vec(at.x + at.y * slant, at.y + 0.12 * (at.x * 0.9).sin()) * scale)
-  }))
-
-  "<g aria-label='{text}'>{svg.line(strokes, color.color, 0.04 + size * 0.1)}</g>\n"
-}
-
-fn typeset(frame: Frame, text: Str, size: F64, color: Chalk) -> Html {
-  width = width_of(text, 10).to_fixed(2)
-  svg.placed(frame.scaled(size / 10, -size / 10), """
-    <text aria-label='{text}' font-family='sans-serif' font-size='13' fill='{color.color}' textLength='{width}' lengthAdjust='spacingAndGlyphs'>{text}</text>
-    """)
-}
-
-// Writes one line, centered on the frame's origin.
-pub fn centered(frame: Frame, text: Str, size: F64, color: Chalk = :white) -> Html {
-  write(frame.moved(-width_of(text, size) / 2, 0), text, size, color)
-}
-
-// Lines of text, and the size at which they fit.
-type Block { lines: List<Text>, size: F64 }
-
-fn Block.height(self) -> F64 { F64(@lines.size) * @size * line_spacing }
-
-// Breaks text between words, so that a line is only too wide if one word is.
-pub fn wrap(text: Str, size: F64, width: F64) -> List<Text> {
-  var lines = List<Text>()
-  for word in text.words() {
-    if lines.last() is some(last) and width_of("{last} {word}", size) <= width {
-      lines[lines.size - 1].add(" {word}")
+// Breaks between words, so that a line is only too wide if one word is.
+fn Passage.lines(self, size: F64, width: F64) -> List<Run> {
+  var lines = List<Run>()
+  for word in @words {
+    if edit lines.last() is some(last) and (last.width + @gap + word.width) * size <= width {
+      last.text.add(" {word.text}")
+      last.width = last.width + @gap + word.width
     } else {
       lines.push(word)
     }
@@ -90,16 +83,53 @@ pub fn wrap(text: Str, size: F64, width: F64) -> List<Text> {
   lines
 }
 
-fn fit(text: Str, largest: F64, width: F64, height: F64) -> Block {
+// Returns a size at which the text fits a space.
+fn Passage.fit(self, largest: F64, width: F64, height: F64) -> F64 {
   var size = largest
   loop {
-    block = Block { lines: wrap(text, size, width), size }
-    if block.height() <= height and block.lines.all(line => width_of(line, size) <= width) {
-      return block
+    lines = @lines(size, width)
+    if F64(lines.size) * size * line_spacing <= height
+        and lines.all(line => line.width * size <= width) {
+      return size
     }
 
     size *= 0.93
   }
+}
+
+fn Passage.write(self, frame: Frame, line: Run, size: F64, color: Chalk) -> Html {
+  if not @is_handwritten { return typeset(frame, line, size, color) }
+  writing = handwritten(line.text) else panic("the words were measured in this alphabet")
+  scale = size / capital_height
+  strokes = writing.strokes.map(stroke => stroke.map(at => {
+    frame.place(vec(at.x + at.y * slant, at.y + 0.12 * (at.x * 0.9).sin()) * scale)
+  }))
+
+  "<g aria-label='{line.text}'>{svg.line(strokes, color.color, 0.04 + size * 0.1)}</g>\n"
+}
+
+fn typeset(frame: Frame, line: Run, size: F64, color: Chalk) -> Html {
+  svg.placed(frame.scaled(size / 10, -size / 10), """
+    <text aria-label='{line.text}' font-family='sans-serif' font-size='13' fill='{color.color}' textLength='{(line.width * 10).to_fixed(2)}' lengthAdjust='spacingAndGlyphs'>{line.text}</text>
+    """)
+}
+
+// Writes one line, starting at the frame's origin.
+pub fn write(frame: Frame, text: Str, size: F64, color: Chalk = :white) -> Html {
+  passage = measure(text)
+  "{passage.lines(size, F64.infinity()).map(line => passage.write(frame, line, size, color))}"
+}
+
+// Writes one line, centered on the frame's origin.
+pub fn centered(frame: Frame, text: Str, size: F64, color: Chalk = :white) -> Html {
+  passage = measure(text)
+  marks = passage.lines(size, F64.infinity())
+    .map(line => passage.write(frame.moved(-line.width * size / 2, 0), line, size, color))
+  "{marks}"
+}
+
+pub fn wrap(text: Str, size: F64, width: F64) -> List<Text> {
+  measure(text).lines(size, width).map(line => line.text)
 }
 
 // Writes text in a space that's centered on the frame's origin, as small as it takes to fit.
@@ -111,11 +141,15 @@ pub fn paragraph(
   height: F64,
   color: Chalk,
 ) -> Html {
-  block = fit(text, largest, width, height)
+  passage = measure(text)
+  size = passage.fit(largest, width, height)
+  lines = passage.lines(size, width)
   var marks = List<Html>()
-  for row, line in block.lines {
-    baseline = block.height() / 2 - block.size * (1.25 + F64(row) * line_spacing)
-    marks.push(centered(frame.moved(0, baseline), line, block.size, color))
+  for row, line in lines {
+    baseline = (F64(lines.size) / 2 - F64(row)) * line_spacing - 1.25
+    marks.push(
+      passage.write(frame.moved(-line.width * size / 2, baseline * size), line, size, color)
+    )
   }
 
   "{marks}"
@@ -130,13 +164,21 @@ test "common names are handwritten, and others are set in a font" {
 test "an accent takes the place of the dot on an i" { expect handwritten("í")?.strokes.size == 2 }
 
 test "any text is fitted into its space, with no word lost" (text: Text) {
-  block = fit(text, 3, 24, 12)
-  expect block.height() <= 12
-  expect block.lines.join(" ") == text.words().list().join(" ")
-  for line in block.lines { expect width_of(line, block.size) <= 24 }
+  passage = measure(text)
+  size = passage.fit(3, 24, 12)
+  lines = passage.lines(size, 24)
+  expect F64(lines.size) * size * line_spacing <= 12
+  expect lines.map(line => line.text).join(" ") == text.words().list().join(" ")
+  for line in lines { expect line.width * size <= 24 }
+}
+
+test "a line is as wide when it's written as its words were measured to be" {
+  [line] = measure("Zoë van der Berg").lines(1, 99) else panic("expected one line")
+  writing = handwritten(line.text) else panic("expected handwriting")
+  expect (writing.width / capital_height - line.width).abs() < 0.001
 }
 
 test "short text keeps its size, and is broken between words" {
-  block = fit("Kept by the stove.", 3, 24, 12)
-  expect block.size == 3 and block.lines == ["Kept by the", "stove."]
+  expect measure("Kept by the stove.").fit(3, 24, 12) == 3
+  expect wrap("Kept by the stove.", 3, 24) == ["Kept by the", "stove."]
 }

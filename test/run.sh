@@ -12,3 +12,9 @@ code=0
 test "$code" = 2
 test ! -s refused.svg
 grep -q 'not blank' error
+
+"$PROGRAM" "Ada Finch" 7 --preview | grep -c 'Ticket pulled' > /dev/null
+
+# A name has no limit, so try about the longest that a command line can carry.
+"$PROGRAM" "$(yes 'Zoë Finch' | head -n 10000 | tr '\n' ' ')" -9223372036854775808 > long.svg
+tail -n 1 long.svg | grep -q '</svg>'
