@@ -16,3 +16,14 @@
    customer stays on by both heels, and has no part too thin to cut.
 6. The same name and seed always give me the same shop.
 7. Whatever name I give is on the ticket, and can't spoil the sheet.
+
+## Other rules
+- A name is refused, with exit code 2, if it's blank or invisible, has a control character, or isn't
+  UTF-8. A file that can't be saved gives exit code 1.
+- Extra spaces in a name, and how its accents are encoded, make no difference. Capitals do.
+- A name has no limit on its length. A long one is written smaller, until it fits.
+- A name with a character that the chalk alphabet lacks is set in the viewer's own font.
+- The name only helps to pick the customer. It says nothing about how they look.
+- A seed is any whole number that fits in 64 bits, with a sign.
+- Pulling the ticket also brings the shadow itself out of the shop, with a line about why the money
+  was needed.

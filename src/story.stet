@@ -1,14 +1,21 @@
 // Everything that the name and the seed decide.
 import random
+import system
 import unicode
 import ./customer { Customer, pick }
 import ./needs { Need }
 import ./portrait { Looks }
 
-pub type Name = Text where is_name(it), "must be one line of text, and not blank"
+pub type Name = Text where is_name(it), "must be one line of UTF-8 text, and not blank"
 
 fn is_name(text: Str) -> Bool {
-  not unicode.trim(text).is_empty() and text.char_list().all(is_allowed_in_name)
+  letters = text.char_list()
+  was_utf8 = system.raw_name_bytes(text)[..] == text.bytes
+  was_utf8 and letters.all(is_allowed_in_name) and letters.any(is_visible)
+}
+
+fn is_visible(c: Char) -> Bool {
+  unicode.category(c).label != "Zs" and not unicode.is_default_ignorable(c)
 }
 
 // XML has no way to write most control characters, or U+FFFE and U+FFFF.
@@ -95,4 +102,10 @@ test "the name and the seed each change who comes in" {
 test "every need comes up" {
   needs = List.filled_by(200, seed => Story("Ada", seed).need)
   expect Need.all.all(need => needs.has(need))
+}
+
+test "a name has to be visible, and on one line" {
+  expect not is_name(each("", " ", "\u{200b}\u{a0}", "Ada\nFinch", "Ada\u{ffff}"))
+  expect not is_name(system.decode_file_name([0x41, 0xff]))
+  expect is_name(each("A", "影", " <Ada> & 'Co' "))
 }

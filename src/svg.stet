@@ -3,14 +3,17 @@ import markup
 import ./geometry { Point, Rect }
 import ./sketch { Frame, Stroke, Vec }
 
+// Without the style, a browser adds its own margins, and prints the sheet across two pages.
 pub fn document(width: Int, height: Int, title: Str, body: Html) -> Text {
-  page: Html = """
+  content: Html = "<title>{title}</title>\n{body}"
+
+  // An Html can't hold an SVG's style, so this wrapper is plain text. Only numbers go into it raw.
+  """
     <svg xmlns="http://www.w3.org/2000/svg" width="{width}mm" height="{height}mm" viewBox="0 0 {width} {height}" fill="none" stroke-linecap="round" stroke-linejoin="round">
-    <title>{title}</title>
-    {body}</svg>
+    <style>@page \{ margin: 0 }</style>
+    {content.xml()}</svg>
 
     """
-  page.xml()
 }
 
 pub fn stroke_of(points: [Point]) -> Stroke { points.map(point => Vec.of(point)) }

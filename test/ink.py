@@ -14,12 +14,16 @@ TRAVEL = 43
 SVG = "{http://www.w3.org/2000/svg}"
 
 
-def render(sheet):
-    """Returns a function that gives the brightness, from 0 to 255, at a point of the sheet."""
+def chromium(sheet, *options):
     subprocess.run(
         ["chromium", "--headless", "--no-sandbox", "--disable-gpu", "--user-data-dir=profile",
-         "--window-size=820,1000", "--screenshot=sheet.png", "file://" + os.path.abspath(sheet)],
+         *options, "file://" + os.path.abspath(sheet)],
         check=True, capture_output=True, timeout=120)
+
+
+def render(sheet):
+    """Returns a function that gives the brightness, from 0 to 255, at a point of the sheet."""
+    chromium(sheet, "--window-size=820,1000", "--screenshot=sheet.png")
     png, at, packed = open("sheet.png", "rb").read(), 8, b""
     while at < len(png):
         size, kind = struct.unpack(">I4s", png[at:at + 8])
@@ -90,3 +94,6 @@ if not shutil.which("chromium"):
 
 for seed in range(4):
     check(seed)
+
+chromium("sheet.svg", "--print-to-pdf=sheet.pdf")
+assert open("sheet.pdf", "rb").read().count(b"/MediaBox") == 1, "the sheet isn't one page"
