@@ -2,7 +2,8 @@
 // panics at anything that it doesn't know, since that might change how the marks look.
 import ./sketch { Frame, Stroke, Vec, vec }
 
-// Where the ticket's own measurements start, as it lies on the sheet.
+// Where the floor's and the ticket's own measurements start, as they lie on the sheet.
+pub const on_floor = Frame { origin: vec(104, 72) }
 pub const on_ticket = Frame { origin: vec(102.4, 82), x_axis: vec(0, 1), y_axis: vec(-1, 0) }
 
 pub type Kind = fill | line | font

@@ -1,0 +1,219 @@
+// Rules 3, 4 and 5, on the finished sheet. These tests follow its key and fold along its lines, as
+// a person would. They know nothing of net.stet, so they don't share its idea of a fold.
+import ./printout { Mark, Printout, is_inside, on_floor, on_ticket }
+import ./sheet
+import ./slide { Opening }
+import ./sketch { Frame, Stroke, Vec, vec }
+import ./story { Story }
+
+// Returns the line in the key that's nearest to these words.
+fn Printout.sample_for(self, meaning: Str) -> Mark {
+  key = @layer("key")
+  [caption] = key.filter(mark => mark.words == meaning) else panic("the key should say it once")
+  start = caption.strokes[0][0]
+  key.filter(mark => mark.words == "").min_by(line => (line.strokes[0][0] - start).length())
+    else panic("the key has no lines")
+}
+
+fn looks_like(mark: Mark, sample: Mark) -> Bool {
+  mark.kind == :line and mark.color == sample.color and mark.dashes == sample.dashes
+}
+
+// Returns all the lines outside the key that it gives this meaning to.
+fn Printout.lines_for(self, meaning: Str) -> List<Stroke> {
+  sample = @sample_for(meaning)
+  @marks
+    .filter(mark => mark.layer != "key" and looks_like(mark, sample))
+    .flat_map(mark => mark.strokes)
+}
+
+// How far the key's words turn the paper, in degrees toward the reader.
+table Turn | meaning: Str      | degrees: F64 {
+  toward   | "fold toward you" | 90
+  away     | "fold away"       | -90
+  flat     | "fold away, flat" | -180
+}
+
+// The paper that a crease moves. Its edge runs from one end of the crease round to the other.
+data Flap { edge: Stroke, turn: Turn }
+
+// A place in the model, in millimeters, where z is the height above the table.
+data Spot { x: F64, y: F64, z: F64 }
+
+Spot is vector
+
+// The floor and the counter's front are held still. These are points in them, on the sheet.
+const in_floor = vec(110, 120)
+const in_counter_front = vec(29, 254)
+
+fn Printout.piece_around(self, at: Vec) -> Stroke {
+  [edge] = @lines_for("cut").filter(cut => cut.first() == cut.last() and is_inside(at, cut))
+    else panic("expected one piece")
+  edge[..edge.size - 1]
+}
+
+// Returns a flap for each crease that runs right across a piece, the smallest first.
+fn Printout.flaps(self, held: Vec) -> List<Flap> {
+  piece = @piece_around(held)
+  var flaps = List<Flap>()
+  for turn in Turn.all {
+    for crease in @lines_for(turn.meaning) {
+      [some(a), some(b)] = crease.map(end => piece.find(end)) else continue
+      (first, last) = (min(a, b), max(a, b))
+      between: Stroke = piece[first..=last]
+      edge = if is_inside(held, between) { piece[last..] + piece[..=first] } else { between }
+      flaps.push(Flap { edge, turn })
+    }
+  }
+
+  flaps.sorted_by(flap => flap.edge.size)
+}
+
+fn Flap.turned(self, at: Spot) -> Spot {
+  (start, end) = (@edge[0], @edge[@edge.size - 1])
+  along = (end - start) / (end - start).length()
+  side = vec(-along.y, along.x)
+  out = if is_inside((start + end) / 2 + side * 0.1, @edge) { side } else { side * -1 }
+  reach = (at.x - start.x) * out.x + (at.y - start.y) * out.y
+  angle = @turn.degrees.to_radians()
+  shift = out * (reach * angle.cos() - at.z * angle.sin() - reach)
+  Spot { x: at.x + shift.x, y: at.y + shift.y, z: reach * angle.sin() + at.z * angle.cos() }
+}
+
+fn middle(points: [Vec]) -> Vec {
+  vec(points.sum(at => at.x), points.sum(at => at.y)) / F64(points.size)
+}
+
+// Where a convex area of the sheet is once it's folded, and which way its printed side faces.
+data Extent { low: Spot, high: Spot, facing: Spot }
+
+fn spot(x: F64, y: F64, z: F64) -> Spot { Spot { x, y, z } }
+
+// This rounds to a hundredth of a millimeter, as the sheet does.
+fn Spot.rounded(self) -> Spot {
+  spot((@x * 100).round(), (@y * 100).round(), (@z * 100).round()) / 100
+}
+
+fn extent_of(area: [Vec], place: fn(Spot) -> Spot) -> Extent {
+  corners = area.map(at => place(spot(at.x, at.y, 0)))
+  var low = corners[0], high = corners[0]
+  for at in corners {
+    low = spot(min(low.x, at.x), min(low.y, at.y), min(low.z, at.z))
+    high = spot(max(high.x, at.x), max(high.y, at.y), max(high.z, at.z))
+  }
+
+  facing = place(spot(area[0].x, area[0].y, 1)) - corners[0]
+  Extent { low: low.rounded(), high: high.rounded(), facing: facing.rounded() }
+}
+
+fn folded(flaps: [Flap], area: [Vec], start: Spot) -> Spot {
+  var at = start
+  for flap in flaps {
+    if is_inside(middle(area), flap.edge) { at = flap.turned(at) }
+  }
+
+  at
+}
+
+// Folds the shop, and measures an area from the floor's back left corner.
+fn Printout.in_shop(self, area: [Vec]) -> Extent {
+  flaps = @flaps(in_floor)
+  extent_of(area, at => folded(flaps, area, at) - spot(on_floor.origin.x, on_floor.origin.y, 0))
+}
+
+fn box(frame: Frame, left: F64, top: F64, right: F64, bottom: F64) -> Stroke {
+  [vec(left, top), vec(right, top), vec(right, bottom), vec(left, bottom)].map(
+    at => frame.place(at)
+  )
+}
+
+const up = spot(0, 0, 1)
+const down = spot(0, 0, -1)
+const forward = spot(0, 1, 0)
+const rightward = spot(1, 0, 0)
+
+fn printed(seed: Int = 7) -> Printout { Printout(sheet.draw(Story("Ada", seed))) }
+
+test "the key tells its four lines apart, and explains every cut and fold" {
+  printout = printed()
+  samples = (["cut"] + Turn.all.map(turn => turn.meaning)).map(words => printout.sample_for(words))
+  for mark in samples + printout.layer("cuts") + printout.layer("folds") {
+    expect samples.count(sample => looks_like(mark, sample)) == 1
+    expect mark.width >= 0.15 and mark.opacity == 1 and mark.clips.is_empty()
+  }
+
+  // The directions call the cuts red and the folds blue.
+  expect samples.map(sample => sample.color) == ["#f0503c", "#3fa9d8", "#3fa9d8", "#3fa9d8"]
+
+  // No picture is painted over them.
+  expect printout.marks.last_items(4).map(mark => mark.layer) == ["folds", "folds", "folds", "cuts"]
+}
+
+test "every printed crease runs right across a piece, but for the two at the heels" {
+  printout = printed()
+  expect printout.flaps(in_floor).size == 7
+  expect printout.flaps(in_counter_front).size == 5
+  expect Turn.all.sum(turn => printout.lines_for(turn.meaning).size) == 7 + 5 + 2
+}
+
+test "the printed folds raise both walls, with their pictures facing the room" {
+  printout = printed()
+  expect printout.in_shop(box(on_floor, 0, 0, 92, 96))
+    == Extent { low: spot(0, 0, 0), high: spot(92, 96, 0), facing: up }
+  expect printout.in_shop(box(on_floor, 0, -64, 92, 0))
+    == Extent { low: spot(0, 0, 0), high: spot(92, 0, 64), facing: forward }
+  expect printout.in_shop(box(on_floor, -96, -64, 0, 0))
+    == Extent { low: spot(0, 0, 0), high: spot(0, 96, 64), facing: rightward }
+}
+
+test "the printed folds make the sleeve that the ticket is proved to slide in" {
+  printout = printed()
+  far_corner = Vec.of(slide.floor.corners()[2])
+  (width, depth) = (far_corner.x, far_corner.y)
+  stop = F64(slide.stop_width) / 100
+  expect printout.in_shop(box(on_floor, 0, depth, width, 2 * depth))
+    == Extent { low: spot(0, 0, 0), high: spot(width, depth, 0), facing: down }
+
+  // These are the only flaps that fold across the ticket's way out.
+  stops = printout.flaps(in_floor)
+    .filter(flap => flap.edge.all(at => at.x >= on_floor.origin.x + width))
+    .map(flap => printout.in_shop(flap.edge))
+  expect stops.sorted_by(extent => extent.low.y) == [
+    Extent { low: spot(width - 7, 0, 0), high: spot(width, stop, 0), facing: down },
+    Extent { low: spot(width - 7, depth - stop, 0), high: spot(width, depth, 0), facing: down },
+  ]
+}
+
+test "the printed ticket is the one in the proofs, at its true size and not mirrored" {
+  page = sheet.draw(Story("Ada", 7))
+  expect page.cut('>').0.contains(`width="210mm" height="279mm" viewBox="0 0 210 279"`)
+  cut = Printout(page).piece_around(on_ticket.place(vec(5, 50)))
+  expect cut.map(at => at.exact())
+    == slide.ticket_outline().map(corner => on_ticket.place(Vec.of(corner)).exact())
+}
+
+test "the printed heels join the ends of the customer's cuts, and stand them up" (seed: Int) {
+  set_time_limit(120s)
+  printout = printed(seed)
+  [around, between_legs] = printout.lines_for("cut").filter(cut => cut.first() != cut.last())
+    else panic("expected two cuts that free nothing")
+  heels = printout.lines_for("fold toward you")
+  expect heels.has([around[0], between_legs[0]])
+  expect heels.has([between_legs[between_legs.size - 1], around[around.size - 1]])
+
+  standing = extent_of(around, at => Flap { edge: around, turn: :toward }.turned(at))
+  expect standing.low.z == 0 and standing.high.z > 40 and standing.facing.y > 0.9
+}
+
+test "the printed holes are within the floor that the ticket is proved to fill" (seed: Int) {
+  set_time_limit(120s)
+  floor_edge = box(on_floor, 0.1, 0.1, 91.9, 95.9)
+  [around, between_legs, basket] = printed(seed)
+      .lines_for("cut")
+      .filter(cut => cut.any(at => is_inside(at, floor_edge)))
+    else panic("expected three cuts in the floor")
+  expect (around + between_legs).all(
+    at => Opening.shadow.bounds.has((at - on_floor.origin).exact())
+  )
+  expect basket.all(at => Opening.basket.bounds.has((at - on_floor.origin).exact()))
+}
