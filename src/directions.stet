@@ -12,7 +12,7 @@ const steps: List<Text> = [
   "With a knife, cut the red lines round the customer and between the legs. Never cut the heels. Cut out the middle of the basket.",
   "Cut out the shop, the ticket and the counter. Ease the customer's head up from behind.",
   "Hold the ticket under the floor, face up, with the note sticking out between A and B. Fold this panel under it, not too tightly.",
-  "Wrap A and B round the edge, and glue them to this panel. Keep all glue off the ticket.",
+  "Wrap A and B round the edge, and glue their blank sides to this panel. Keep all glue off the ticket.",
   "Raise the back wall. Fold C up, and glue it to the back of that wall.",
   "Swing the left wall forward. Fold D under the shop, and glue it to this panel.",
   "Fold the counter with its tabs inward. Glue E to the floor, and F and G to the wall.",

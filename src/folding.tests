@@ -217,3 +217,107 @@ test "the printed holes are within the floor that the ticket is proved to fill" 
   )
   expect basket.all(at => Opening.basket.bounds.has((at - on_floor.origin).exact()))
 }
+
+// Folds the counter, and stands it up to face the front, with its foot on the floor's mark.
+fn Printout.in_counter(self, area: [Vec]) -> Extent {
+  flaps = @flaps(in_counter_front)
+  [foot] = @patches("E", :tab) else panic("expected one foot")
+  [landing] = @patches("E", :landing) else panic("expected one mark for the foot")
+  shift = @in_shop(landing).low - extent_of(foot, at => stood_up(folded(flaps, foot, at))).low
+  extent_of(area, at => stood_up(folded(flaps, area, at)) + shift)
+}
+
+fn stood_up(at: Spot) -> Spot { spot(at.x, at.z, -at.y) }
+
+fn Printout.in_model(self, area: [Vec]) -> Extent {
+  is_on_shop = is_inside(middle(area), @piece_around(in_floor))
+  if is_on_shop { @in_shop(area) } else { @in_counter(area) }
+}
+
+type Role = tab | landing
+
+// Returns the tinted patches that have this letter. One that's a whole flap is a tab.
+fn Printout.patches(self, letter: Str, role: Role) -> List<Stroke> {
+  flaps = @flaps(in_floor) + @flaps(in_counter_front)
+  @layer("directions")
+    .filter(mark => mark.kind == :fill)
+    .map(tint => copy tint.strokes[0][1..])
+    .filter(patch => @words_in(patch).cut(':').0 == letter)
+    .filter(patch => flaps.any(flap => has_same_corners(flap.edge, patch)) == (role == :tab))
+}
+
+fn has_same_corners(a: [Vec], b: [Vec]) -> Bool { a.size == b.size and a.all(at => b.has(at)) }
+
+fn Printout.tab(self, letter: Str) -> Stroke {
+  [tab] = @patches(letter, :tab) else panic("expected one tab with this letter")
+  tab
+}
+
+fn Printout.directions(self) -> Text { @words_in(box(on_floor, 7, 96, 92, 192)) }
+
+// Returns the way that a tab's glue faces. It goes on the tint, unless the sheet says otherwise.
+fn Printout.glue_facing(self, letter: Str) -> Spot {
+  tab = @tab(letter)
+  is_on_back = @words_in(tab).contains("glue the other side")
+    or (letter is "A" | "B"
+      and @directions().contains("A and B round the edge, and glue their blank"))
+  @in_model(tab).facing * if is_on_back { -1.0 } else { 1.0 }
+}
+
+test "each lettered tab folds onto the mark with its letter, with its glue toward the mark" {
+  printout = printed()
+  letter = each("A", "B", "D", "E", "F", "G")
+  [mark] = printout.patches(letter, :landing) else panic("expected one mark with this letter")
+  (tab, landing) = (printout.in_model(printout.tab(letter)), printout.in_model(mark))
+  expect (tab.low, tab.high) == (landing.low, landing.high)
+  expect printout.glue_facing(letter) == landing.facing * -1
+}
+
+test "tab C, which has no mark, folds up behind the back wall, with its glue toward the wall" {
+  printout = printed()
+  tab = printout.in_model(printout.tab("C"))
+  expect printout.words_in(printout.tab("C")) == "C: glue the other side, behind the back wall"
+  expect (tab.low, tab.high) == (spot(2, 0, 0), spot(90, 0, 7))
+  expect printout.glue_facing("C") == forward
+}
+
+test "the sheet has no glue marks but those of the seven tabs" {
+  printout = printed()
+  tints = printout.layer("directions").filter(mark => mark.kind == :fill)
+  expect tints.map(tint => printout.words_in(tint.strokes[0])).sorted() == [
+    "A",
+    "A",
+    "B",
+    "B",
+    "C: glue the other side, behind the back wall",
+    "D",
+    "D: glue this side",
+    "E",
+    "E: glue this side",
+    "F",
+    "F: glue this side",
+    "G",
+    "G",
+  ]
+}
+
+// The ticket lies between the floor and the base, so the printed side of each is out of its reach.
+test "the printed directions send each tab to the right panel, and none to the ticket's side" {
+  printout = printed()
+  (base, floor) = (box(on_floor, 0, 96, 92, 192), box(on_floor, 0, 0, 92, 96))
+  wall = box(on_floor, 0, -64, 92, 0)
+  for (letter, panel, words) in [
+    ("A", base, "Wrap A and B round the edge, and glue their blank sides to this panel."),
+    ("B", base, "Wrap A and B round the edge, and glue their blank sides to this panel."),
+    ("D", base, "Fold D under the shop, and glue it to this panel."),
+    ("E", floor, "Glue E to the floor"),
+    ("F", wall, "F and G to the wall."),
+    ("G", wall, "F and G to the wall."),
+  ] {
+    expect printout.directions().contains(words)
+    expect is_inside(middle(printout.patches(letter, :landing)[0]), panel)
+  }
+
+  expect printout.directions().contains("Fold C up, and glue it to the back of that wall.")
+  expect printout.directions().contains("Never cut the heels.")
+}
