@@ -22,7 +22,8 @@
   UTF-8. A file that can't be saved gives exit code 1.
 - Extra spaces in a name, and how its accents are encoded, make no difference. Capitals do.
 - A name has no limit on its length. A long one is written smaller, until it fits.
-- A name with a character that the chalk alphabet lacks is set in the viewer's own font.
+- A name with a character that the chalk alphabet lacks is set in the viewer's own font. Accents that
+  pile up past the name's space are cut off there.
 - The name only helps to pick the customer. It says nothing about how they look.
 - A seed is any whole number that fits in 64 bits, with a sign.
 - Pulling the ticket also brings the shadow itself out of the shop, with a line about why the money

@@ -11,6 +11,7 @@ const letter_gap: F64 = 1.35
 const word_gap: F64 = 2.4
 const slant: F64 = 0.1
 const line_spacing: F64 = 1.65
+const overhang: F64 = 0.6  // An ordinary accent may go this many millimeters outside its space.
 
 // A line of writing, at the alphabet's own size.
 type Writing { strokes: List<Stroke>, width: F64 }
@@ -153,6 +154,21 @@ pub fn paragraph(
   }
 
   "{marks}"
+}
+
+// Like `paragraph`, for text that someone else chose. A font can pile accents up without limit, so
+// any ink that strays from the space is cut off.
+pub fn fenced(
+  id: Literal,
+  frame: Frame,
+  text: Str,
+  largest: F64,
+  width: F64,
+  height: F64,
+  color: Chalk,
+) -> Html {
+  fence = frame.scaled(width / 2 + overhang, height / 2 + overhang).strokes("-1,-1 1,-1 1,1 -1,1 z")
+  svg.clipped(id, fence, paragraph(frame, text, largest, width, height, color))
 }
 
 test "common names are handwritten, and others are set in a font" {

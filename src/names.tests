@@ -1,7 +1,8 @@
 // Rule 7, on the finished sheet: whatever name I give is on the ticket, and can't spoil the sheet.
 import ./needs
-import ./printout { Printout, on_ticket }
+import ./printout { Mark, Printout, is_inside, on_ticket }
 import ./sheet
+import ./sketch { Frame, vec }
 import ./story { Name, Story }
 
 // Returns what's written on the part of the ticket that sticks out when it's pushed in.
@@ -31,4 +32,48 @@ test "any name is on the printed ticket" (name: Name, seed: Int) {
   set_time_limit(120s)
   story = Story(name, seed)
   expect exposed_words(Printout(sheet.draw(story))) == words_for(story.name, story)
+}
+
+// The name's place on the ticket, and the caption's in the waste paper. Nothing else is in them.
+fn is_kept_to_a_name_space(mark: Mark) -> Bool {
+  spaces = [
+    on_ticket.stroke("95,26.8 120,26.8 120,38.7 95,38.7"),
+    Frame { origin: vec(0, 0) }.stroke("8,215 100,215 100,222 8,222"),
+  ]
+
+  // There's no telling how far a font's ink goes, so only a clip will do.
+  mark.clips.any(clip => {
+    spaces.any(space => clip.all(edge => edge.all(at => is_inside(at, space))))
+  })
+}
+
+// Returns whether the name changes nothing outside its spaces, and is whole within them.
+fn leaves_the_sheet_alone(name: Name) -> Bool {
+  story = Story("Ada", 1)
+  usual = Printout(sheet.draw(story)).marks
+  marks = Printout(sheet.draw(Story { ..story, name: Story(name, 1).name })).marks
+  is_whole = marks
+    .filter(mark => is_kept_to_a_name_space(mark))
+    .all(mark => mark.clips.all(clip => mark.points().all(at => is_inside(at, clip[0]))))
+  is_whole
+    and marks.filter(mark => not is_kept_to_a_name_space(mark))
+      == usual.filter(mark => not is_kept_to_a_name_space(mark))
+}
+
+test "a tall, wide or long name leaves the rest of the sheet alone" {
+  expect leaves_the_sheet_alone(
+    each(
+      "Ada" + "\u{308}\u{30a}\u{316}".repeat(120),
+      "Åsa Ångström Ǎjĩ jyg",
+      "ĩĩĩĩĩĩĩĩĩĩĩĩĩĩĩĩĩĩĩĩĩĩÏ",
+      "W".repeat(300),
+      "影 ".repeat(300),
+      "\u{fdfd}",
+    )
+  )
+}
+
+test "any name leaves the rest of the sheet alone" (name: Name) {
+  set_time_limit(120s)
+  expect leaves_the_sheet_alone(name)
 }

@@ -65,7 +65,8 @@ fn key(story: Story) -> List<Html> {
   at = Frame.upright(vec(74, 230))
   var marks: List<Html> = [
     lettering.centered(Frame.upright(vec(54, 213)), "The Shadow Pawnshop", 4, :slate),
-    lettering.paragraph(
+    lettering.fenced(
+      "caption",
       Frame.upright(vec(54, 218.4)),
       "{story.name}, seed {story.seed}",
       2.2,

@@ -87,7 +87,7 @@ fn stub(story: Story) -> Html {
     line(at, "@-2.6,35.4,1 | @2.2,35.4,1 | @-.2,33.4,1", :yellow, 0.5),
     centered(at.moved(0, 27.2), "No. {story.ticket_number}", 3),
     centered(at.moved(0, 21.4), "the shadow of", 1.8, :gray),
-    paragraph(at.moved(0, 15.2), story.name, 3.4, 23, 10.4, :yellow),
+    lettering.fenced("name", at.moved(0, 15.2), story.name, 3.4, 23, 10.4, :yellow),
     centered(at.moved(0, 7.4), "Lent {needs.money(story.pence_lent)}", 1.9),
     paragraph(at.moved(0, -10.2), story.note, 2.8, 22.5, 30, :white),
     lettering.write(at.moved(-10.6, -31), "pull to pawn", 1.9, :rose),
