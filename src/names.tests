@@ -35,15 +35,13 @@ test "any name is on the printed ticket" (name: Name, seed: Int) {
 }
 
 // The name's place on the ticket, and the caption's in the waste paper. Nothing else is in them.
-fn is_kept_to_a_name_space(mark: Mark) -> Bool {
-  spaces = [
-    on_ticket.stroke("95,26.8 120,26.8 120,38.7 95,38.7"),
-    Frame { origin: vec(0, 0) }.stroke("8,215 100,215 100,222 8,222"),
-  ]
+const name_space = on_ticket.stroke("95,26.8 120,26.8 120,38.7 95,38.7")
+const caption_space = Frame { origin: vec(0, 0) }.stroke("8,215 100,215 100,222 8,222")
 
-  // There's no telling how far a font's ink goes, so only a clip will do.
+// There's no telling how far a font's ink goes, so only a clip will do.
+fn is_kept_to_a_name_space(mark: Mark) -> Bool {
   mark.clips.any(clip => {
-    spaces.any(space => clip.all(edge => edge.all(at => is_inside(at, space))))
+    [name_space, caption_space].any(space => clip.all(edge => edge.all(at => is_inside(at, space))))
   })
 }
 
@@ -76,4 +74,9 @@ test "a tall, wide or long name leaves the rest of the sheet alone" {
 test "any name leaves the rest of the sheet alone" (name: Name) {
   set_time_limit(120s)
   expect leaves_the_sheet_alone(name)
+}
+
+test "the caption gives the seed before the name, which could otherwise turn 12 into 21" {
+  printout = Printout(sheet.draw(Story("Ada\u{202e}", 12)))
+  expect printout.words_in(caption_space) == "Seed 12, for Ada\u{202e}"
 }

@@ -68,7 +68,7 @@ fn key(story: Story) -> List<Html> {
     lettering.fenced(
       "caption",
       Frame.upright(vec(54, 218.4)),
-      "{story.name}, seed {story.seed}",
+      "Seed {story.seed}, for {story.name}",  // A name can reverse whatever comes after it.
       2.2,
       88,
       4,
