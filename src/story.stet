@@ -15,7 +15,8 @@ fn is_name(text: Str) -> Bool {
 }
 
 fn is_visible(c: Char) -> Bool {
-  unicode.category(c).label != "Zs" and not unicode.is_default_ignorable(c)
+  is_blank_symbol = c is '\u{2800}' | '\u{1d159}'  // Braille's space, and music's.
+  unicode.category(c).label != "Zs" and not unicode.is_default_ignorable(c) and not is_blank_symbol
 }
 
 // XML has no way to write most control characters, or U+FFFE and U+FFFF.
@@ -105,7 +106,9 @@ test "every need comes up" {
 }
 
 test "a name has to be visible, and on one line" {
-  expect not is_name(each("", " ", "\u{200b}\u{a0}", "Ada\nFinch", "Ada\u{ffff}"))
+  expect not is_name(
+    each("", " ", "\u{200b}\u{a0}", "\u{2800}\u{1d159}", "Ada\nFinch", "Ada\u{ffff}")
+  )
   expect not is_name(system.decode_file_name([0x41, 0xff]))
   expect is_name(each("A", "影", " <Ada> & 'Co' "))
 }
