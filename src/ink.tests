@@ -1,0 +1,104 @@
+// Rule 2, on the finished sheet. These tests lay the printed holes over the printed ticket.
+import ./needs { Need }
+import ./printout { Printout, is_inside, on_floor, on_ticket }
+import ./raster { Raster }
+import ./sheet
+import ./sketch { Stroke, Vec, vec }
+import ./story { Story }
+
+const pushed_in: F64 = 0
+const pulled_out: F64 = 43
+
+// The ticket may be this far out of place, in any direction.
+const errors: List<Vec> = [
+  vec(0, 0),
+  vec(1.9, 0),
+  vec(-1.9, 0),
+  vec(0, 1.9),
+  vec(0, -1.9),
+  vec(1.3, 1.3),
+  vec(1.3, -1.3),
+  vec(-1.3, 1.3),
+  vec(-1.3, -1.3),
+]
+
+// Returns the edges of the shadow's hole and the basket's, as they're cut.
+fn Printout.holes(self) -> (Stroke, Stroke) {
+  [_, _, _, around, between_legs, basket] =
+    @layer("cuts")[0].strokes else panic("expected six cuts")
+  (around + between_legs.reversed(), basket)
+}
+
+// Returns the part of the ticket that's under a hole, as it lies on the sheet.
+fn under(hole: Stroke, pull: F64, error: Vec = vec(0, 0)) -> Stroke {
+  hole.map(at => on_ticket.place(at - on_floor.origin - vec(pull, 0) + error))
+}
+
+fn Printout.seen_through(self, hole: Stroke, pull: F64) -> List<F64> {
+  Raster(self, under(hole, pull), 0).through(under(hole, pull))
+}
+
+// Returns what's seen through a hole, for each way that the ticket may be out of place.
+fn Printout.views(self, hole: Stroke, pull: F64) -> List<List<F64>> {
+  raster = Raster(self, under(hole, pull), 2)
+  errors.map(error => raster.through(under(hole, pull, error)))
+}
+
+fn Printout.without_words(self) -> Printout {
+  Printout { marks: @marks.filter(mark => mark.words == "") }
+}
+
+fn average(dots: [F64]) -> F64 { dots.sum() / F64(dots.size) }
+
+fn share_of_bright_chalk(dots: [F64]) -> F64 { F64(dots.count(dot => dot > 120)) / F64(dots.size) }
+
+fn is_all_dark(dots: [F64]) -> Bool { dots.size > 10_000 and dots.all(dot => dot < 20) }
+
+// Seams and nails are the darkest marks on the boards, and they're far lighter than slate.
+fn is_all_floorboards(dots: [F64]) -> Bool {
+  dots.all(dot => 80 < dot < 230) and average(dots) > 190 and dots.any(dot => dot < 130)
+}
+
+fn printed(need: Need) -> Printout {
+  Printout(sheet.draw(Story { ..Story("Ada", Int(need)), need }))
+}
+
+test "for every purchase, the shadow is all dark until the pull, and then all floorboards" {
+  set_time_limit(120s)
+  printout = printed(each(Need.all))
+  (shadow, _) = printout.holes()
+  expect printout.views(shadow, pushed_in).all(view => is_all_dark(view))
+  expect printout.views(shadow, pulled_out).all(view => is_all_floorboards(view))
+}
+
+test "for every purchase, the basket is empty until the pull, and then shows it and names it" {
+  set_time_limit(120s)
+  need = each(Need.all)
+  printout = printed(need)
+  (_, basket) = printout.holes()
+  expect share_of_bright_chalk(printout.seen_through(basket, pushed_in)) < 0.03
+  expect printout.words_in(under(basket, pushed_in)) == ""
+  expect share_of_bright_chalk(printout.seen_through(basket, pulled_out)) > 0.06
+  expect printout.words_in(under(basket, pulled_out)) == need.purchase
+
+  // The caption alone won't do, and none of the picture may be hidden by the floor.
+  around_basket = under(on_floor.stroke("45,64 87,64 87,89 45,89"), pulled_out)
+  picture = Raster(printout.without_words(), around_basket, 0)
+  in_view = picture.through(under(basket, pulled_out)).count(dot => dot > 120)
+  expect in_view > 1000 and in_view == picture.through(around_basket).count(dot => dot > 120)
+}
+
+test "no two purchases look alike in the basket" {
+  set_time_limit(120s)
+  pictures = Need.all.map(need => {
+    printout = printed(need)
+    printout.without_words().seen_through(printout.holes().1, pulled_out)
+  })
+
+  for i, one in pictures {
+    for other in pictures[..i] {
+      expect List.filled_by(one.size, dot => (one[dot] - other[dot]).abs()).count(gap => gap > 40)
+        > 1000
+    }
+  }
+}
