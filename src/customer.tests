@@ -1,7 +1,7 @@
 import ./sketch { Vec }
 import ./slide { Opening }
 
-fn every_customer() -> List<Customer> {
+pub fn every_customer() -> List<Customer> {
   var customers = List<Customer>()
   for build in Build.all {
     for outfit in Outfit.all {

@@ -1,10 +1,14 @@
 // Rule 2, on the finished sheet. These tests lay the printed holes over the printed ticket.
+import ./customer { Customer, every_customer }
+import ./holes
 import ./needs { Need }
 import ./printout { Printout, is_inside, on_floor, on_ticket }
-import ./raster { Raster }
+import ./raster { Raster, bounds }
 import ./sheet
 import ./sketch { Stroke, Vec, vec }
 import ./story { Story }
+import ./svg
+import ./ticket
 
 const pushed_in: F64 = 0
 const pulled_out: F64 = 43
@@ -99,6 +103,51 @@ test "no two purchases look alike in the basket" {
     for other in pictures[..i] {
       expect List.filled_by(one.size, dot => (one[dot] - other[dot]).abs()).count(gap => gap > 40)
         > 1000
+    }
+  }
+}
+
+test "the shadow comes and goes, whatever the seed does to the floorboards" (seed: Int) {
+  set_time_limit(120s)
+  printout = Printout(sheet.draw(Story("Ada", seed)))
+  (shadow, _) = printout.holes()
+  expect is_all_dark(printout.seen_through(shadow, pushed_in))
+  expect printout.views(shadow, pulled_out).all(view => is_all_floorboards(view))
+}
+
+// There are a thousand customers, so these tests draw just the ticket's dark patch.
+fn darkness_for(story: Story) -> Printout {
+  Printout(svg.placed(on_ticket, ticket.darkness_alone(story)).xml())
+}
+
+fn hole_of(customer: Customer) -> Stroke {
+  holes.shadow_of(customer).edge.map(at => on_floor.place(Vec.of(at)))
+}
+
+test "every customer's shadow is all dark" {
+  set_time_limit(120s)
+  customer = each(every_customer())
+  printout = darkness_for(Story { ..Story("Ada", 1), customer })
+  expect printout.views(hole_of(customer), pushed_in).all(view => is_all_dark(view))
+}
+
+// The shadow is painted last, and its chalk border reaches 2.3 mm past the hole.
+test "no customer's shadow covers the line about why the money was needed" {
+  set_time_limit(120s)
+  writing = Need.all.flat_map(need => {
+    lines = darkness_for(Story { ..Story("Ada", 1), need }).marks
+      .filter(mark => mark.words != "" and need.reason.contains(mark.words))
+    expect lines.map(line => line.words).join(" ") == need.reason
+    lines.flat_map(line => line.points())
+  })
+
+  (low, high) = bounds(writing, 2.3)
+  for customer in every_customer() {
+    edge = under(hole_of(customer), pushed_in)
+    expect not is_inside(low, edge)
+    for i in 1..edge.size {
+      (start, end) = bounds(edge[i - 1..=i], 0)
+      expect start.x > high.x or end.x < low.x or start.y > high.y or end.y < low.y
     }
   }
 }

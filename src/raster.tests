@@ -24,7 +24,7 @@ pub fn Raster.new(printout: Printout, points: [Vec], margin: F64) -> Raster {
   raster
 }
 
-fn bounds(points: [Vec], margin: F64) -> (Vec, Vec) {
+pub fn bounds(points: [Vec], margin: F64) -> (Vec, Vec) {
   var low = vec(F64.infinity(), F64.infinity()), high = low * -1
   for at in points {
     low = vec(min(low.x, at.x), min(low.y, at.y))
@@ -119,7 +119,7 @@ fn Raster.stroked(self, strokes: [Stroke], radius: F64) -> List<Bool> {
   inked
 }
 
-pub fn distance_to_line(at: Vec, from: Vec, to: Vec) -> F64 {
+fn distance_to_line(at: Vec, from: Vec, to: Vec) -> F64 {
   (line, offset) = (to - from, at - from)
   if from == to { return offset.length() }
   along = (offset.x * line.x + offset.y * line.y) / (line.x * line.x + line.y * line.y)

@@ -1,5 +1,7 @@
 import ./needs { Need }
 
+pub fn darkness_alone(story: Story) -> Html { paint(:darkness, story) }
+
 fn says(picture: Html, words: Str) -> Bool {
   written = picture.text().split_text("aria-label='").list()[1..].map(rest => rest.cut('\'').0)
   escaped: Html = "<p title='{words}'></p>"
