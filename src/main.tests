@@ -13,6 +13,14 @@ test "the same name and seed give the same sheet, printed or saved" with scenari
   })
 }
 
+test "the command draws the shop for just the name and the seed that it's given" with scenarios {
+  with_tool(() => {
+    story = Story("Zoë Finch", -7)
+    expect run_command("'Zoë Finch' -7") == CommandResult { stdout: sheet.draw(story) }
+    expect run_command("'Zoë Finch' -7 --preview") == CommandResult { stdout: preview.draw(story) }
+  })
+}
+
 test "a bad command line is refused, with nothing drawn" with scenarios {
   with_tool(() => {
     for arguments in ["", "Ada", "Ada seven", "Ada 9223372036854775808", "' ' 1", "'A\u{7}' 1"] {

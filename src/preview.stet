@@ -32,7 +32,7 @@ const in_view: List<Panel> = [
   :counter_top,
 ]
 
-pub fn draw(story: Story) -> Text {
+pub fn draw(story: Story) -> Text uses nothing {
   var parts = Piece.all.map(piece => {
     svg.group(piece.name, [pieces.draw(piece, story), directions.draw(piece)])
   })

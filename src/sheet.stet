@@ -33,7 +33,7 @@ table dashes_for(fold: Fold) -> Str {
   :wrap     => "0.1 0.8"
 }
 
-pub fn draw(story: Story) -> Text {
+pub fn draw(story: Story) -> Text uses nothing {
   customer = story.customer
   layers = [
     svg.group("pictures", pictures(story)),

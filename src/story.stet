@@ -67,7 +67,8 @@ const habits: List<Text> = [
   "Says not to hurry. Does not mean it.",
 ]
 
-pub fn Story.new(given_name: Name, seed: Int) -> Story {
+// This and the drawing use no port, so that nothing but the name and the seed can change a shop.
+pub fn Story.new(given_name: Name, seed: Int) -> Story uses nothing {
   name = unicode.words(unicode.nfc(given_name)).join(" ")
   var rng = random.stream(hash(name), seed)
   need = pick(edit rng, Need.all)
@@ -89,6 +90,17 @@ fn hash(text: Str) -> u64 {
   var hash: u64 = 0xcbf29ce484222325
   for byte in text.bytes { hash = (hash ^ u64(byte)) *% 0x100000001b3 }
   hash
+}
+
+// These are from FNV's published test vectors.
+test hash {
+  ""       => 0xcbf29ce484222325
+  "a"      => 0xaf63dc4c8601ec8c
+  "foobar" => 0x85944171f73967e8
+}
+
+test "capitals change the story" {
+  expect Story("ada", 3).decor_seed != Story("Ada", 3).decor_seed
 }
 
 test "spacing, and how an accent is encoded, don't change the story" {

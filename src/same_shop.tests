@@ -1,0 +1,79 @@
+// Rule 6: the same name and seed always give me the same shop, in later versions too. If one of
+// these fails, somebody's shop has changed. Adding a need, a hat or a note is enough to do that.
+import codec
+import sha256
+import ./customer { Customer }
+import ./needs { Need }
+import ./portrait { Looks }
+import ./sheet
+import ./story { Story }
+
+fn digest(text: Str) -> Text { codec.hex(sha256.sha256(text)[..8]) }
+
+test "known names and seeds keep their stories" {
+  expect Story("Ada Finch", 7) == Story {
+    name: "Ada Finch",
+    seed: 7,
+    customer: Customer {
+      build: :lanky,
+      outfit: :jacket,
+      left_arm: :hanging,
+      right_arm: :pocketed,
+      hat: :flat_cap,
+    },
+    looks: Looks { coat: :green, trim: :orange, skin: :brown, feature: :spectacles },
+    need: :telescope,
+    pence_lent: 153,
+    ticket_number: 8858,
+    note: "Top shelf, out of the sun. Very small and quiet at noon.",
+    decor_seed: 321554458800128401,
+  }
+
+  expect Story("Zoë 影", Int.min_value()) == Story {
+    name: "Zoë 影",
+    seed: Int.min_value(),
+    customer: Customer {
+      build: :stout,
+      outfit: :overcoat,
+      left_arm: :asking,
+      right_arm: :hanging,
+      hat: :bobble_hat,
+    },
+    looks: Looks { coat: :green, trim: :white, skin: :brown, feature: :plain },
+    need: :teapot,
+    pence_lent: 30,
+    ticket_number: 4164,
+    note: "Will not stay folded. Waves at anyone in your hat.",
+    decor_seed: 1034639907847235594,
+  }
+}
+
+// This is enough for every row of every table to come up.
+test "five hundred more keep theirs" {
+  stories = List.filled_by(500, n => "{Story("Customer {n}", n - 250)}")
+  expect digest(stories.join("\n")) == "9e2bddf873d95bc1"
+}
+
+fn pictures_for(seed: Int) -> (Need, Text) {
+  story = Story("Ada Finch", seed)
+  page = sheet.draw(story)
+  (_, some(layers)) = page.cut_text("<g id='pictures'>") else panic("no pictures")
+  (story.need, digest(layers.cut_text("<g id='directions'>").0))
+}
+
+// These pin what the story leaves open, such as the shelves, and which picture each purchase gets.
+// If you redraw something on purpose, look at the new sheets before you take their digests.
+test pictures_for {
+  4  => (:boots, "7c18cdeef8835721")
+  9  => (:fare, "c4080a072fa433c6")
+  0  => (:fiddle, "df2f4b4f23623e84")
+  22 => (:spectacles, "d6eefad0f94220a0")
+  10 => (:cake, "2f460e86381478d2")
+  17 => (:canary, "1544dc7de6d40265")
+  14 => (:ring, "2b94ca0460aebb97")
+  16 => (:medicine, "2b65547d1a3d21fc")
+  2  => (:telescope, "3f7578dfec4eb06b")
+  15 => (:teapot, "8418ecc86cb8f31e")
+  1  => (:tulips, "26aa81f841ab5ae0")
+  28 => (:oranges, "da446b52a1c3c06d")
+}
