@@ -100,15 +100,34 @@ pub proof fn ticket_slides_freely(at: Point, pull: Int, drift: Int) {
   claim if is_on_ticket(at.x, at.y) { not is_through_paper(at.x + pull, at.y + drift) }
 }
 
-// It can't go past either end: its heel meets the wall, and 4 mm of each shoulder meets a stop.
-pub proof fn ticket_stops_at_both_ends(pull: Int, along: Int) {
-  require 0 <= along <= 400
+// It can't go past either end: its heel meets the wall, and 4 mm of each shoulder meets a stop,
+// even if it has drifted right over to one side.
+pub proof fn ticket_stops_at_both_ends(pull: Int, along: Int, drift: Int) {
+  require 0 <= along <= 400, -clearance <= drift <= clearance
   claim every y in [ticket_body.top + along, ticket_body.bottom - along] {
     is_on_ticket(ticket_body.left, y)
       and is_on_ticket(ticket_body.right, y)
-      and (if pull < 0 { is_through_paper(ticket_body.left + pull, y) })
-      and (if pull > travel { is_through_paper(ticket_body.right + pull, y) })
+      and (if pull < 0 { is_through_paper(ticket_body.left + pull, y + drift) })
+      and (if pull > travel { is_through_paper(ticket_body.right + pull, y + drift) })
   }
+}
+
+// It's never lost inside the shop: a piece 25 mm by 80 always sticks out, to pull it by.
+pub proof fn ticket_can_always_be_gripped(at: Point, pull: Int) {
+  require 0 <= pull <= travel
+  require floor.right <= at.x <= floor.right + 2500, 800 <= at.y <= 8800
+  claim is_on_ticket(at.x - pull, at.y)
+}
+
+// Whether a point is past the floor's edge, or where a hole may be.
+spec fn can_be_seen(x: Int, y: Int) -> Bool {
+  not is_within(floor, x, y) or any hole: Opening { is_within(hole.bounds, x, y) }
+}
+
+// Nothing gives the purchase away before the pull, if the ticket is less than 2 mm out.
+pub proof fn purchase_is_hidden_until_the_pull(at: Point, error: Point) {
+  require -200 < error.x < 200, -200 < error.y < 200
+  claim if Patch.purchase.area().has(at) { not can_be_seen(at.x + error.x, at.y + error.y) }
 }
 
 test "the ticket's outline goes around its body and its tongue" {
