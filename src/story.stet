@@ -9,9 +9,19 @@ import ./portrait { Looks }
 pub type Name = Text where is_name(it), "must be one line of UTF-8 text, and not blank"
 
 fn is_name(text: Str) -> Bool {
+  // Any other character would be lost from the ticket, or would spoil the file.
+  claim if result {
+    every c in text.char_list() { is_xml_character(c) }
+  }
+
   letters = text.char_list()
   was_utf8 = system.raw_name_bytes(text)[..] == text.bytes
   was_utf8 and letters.all(is_allowed_in_name) and letters.any(is_visible)
+}
+
+// This is the rule `Char` of XML 1.0.
+spec fn is_xml_character(c: Char) -> Bool {
+  Int(c) is 0x9 | 0xa | 0xd | 0x20..=0xd7ff | 0xe000..=0xfffd | 0x10000..=0x10ffff
 }
 
 fn is_visible(c: Char) -> Bool {
@@ -123,4 +133,16 @@ test "a name has to be visible, and on one line" {
   )
   expect not is_name(system.decode_file_name([0x41, 0xff]))
   expect is_name(each("A", "影", " <Ada> & 'Co' "))
+}
+
+// Refusing every name would keep `is_name`'s claim, so this checks that it refuses no more than it
+// should. U+10FE80 to U+10FEFF are how an argument's stray bytes arrive.
+test "any character may be in a name, but for controls, line breaks and what isn't text" {
+  set_time_limit(120s)
+  for code in 0..0x110000 {
+    c = Char.of(u32(code)) else continue
+    is_refused = unicode.category(c).label is "Cc" | "Zl" | "Zp"
+      or code is 0xfffe | 0xffff | 0x10fe80..=0x10feff
+    expect is_name("A{c}") != is_refused
+  }
 }
