@@ -59,8 +59,13 @@ def points_in(edge):
     return points
 
 
+def draw(name, seed):
+    subprocess.run([os.environ["PROGRAM"], name, str(seed), "-o", "sheet.svg"], check=True)
+    return open("sheet.svg", encoding="utf-8").read()
+
+
 def check(seed):
-    subprocess.run([os.environ["PROGRAM"], "Ada Finch", str(seed), "-o", "sheet.svg"], check=True)
+    draw("Ada Finch", seed)
     path = xml.parse("sheet.svg").find(f"{SVG}g[@id='cuts']/{SVG}path").get("d")
     _, _, _, around, between_legs, basket = [
         [(float(x), float(y)) for x, y in re.findall(r"([\d.]+),([\d.]+)", cut)]
@@ -88,12 +93,27 @@ def check(seed):
     assert share_of_bright_chalk(TRAVEL) > 0.06, f"seed {seed}: nothing was bought"
 
 
+def check_name_stays_in_its_spaces(name):
+    """Compares the sheet with a copy that has no text in a font."""
+    blank = re.sub(r"<text .*?</text>", "", draw(name, 1))
+    open("blank.svg", "w", encoding="utf-8").write(blank)
+    named, unnamed = render("sheet.svg"), render("blank.svg")
+    points = [(x / 4, y / 4) for x in range(4 * 210) for y in range(4 * 240)]
+    inked = [(x, y) for x, y in points if abs(named(x, y) - unnamed(x, y)) > 8]
+    on_ticket = [(x, y) for x, y in inked if 63 < x < 76 and 177 < y < 202]
+    in_caption = [(x, y) for x, y in inked if 8 < x < 100 and 215 < y < 222]
+    assert on_ticket and in_caption, "the name can't be seen"
+    assert len(on_ticket) + len(in_caption) == len(inked), "the name's ink strays"
+
+
 if not shutil.which("chromium"):
     open(os.environ["SKIP_FILE"], "w").write("Chromium isn't installed")
     sys.exit(0)
 
 for seed in range(4):
     check(seed)
+
+check_name_stays_in_its_spaces("Ada" + "\u0308\u030a\u0316" * 120)
 
 chromium("sheet.svg", "--print-to-pdf=sheet.pdf")
 assert open("sheet.pdf", "rb").read().count(b"/MediaBox") == 1, "the sheet isn't one page"
