@@ -48,10 +48,6 @@ fn Printout.views(self, hole: Stroke, pull: F64) -> List<List<F64>> {
   errors.map(error => raster.through(under(hole, pull, error)))
 }
 
-fn Printout.without_words(self) -> Printout {
-  Printout { marks: @marks.filter(mark => mark.words == "") }
-}
-
 fn average(dots: [F64]) -> F64 { dots.sum() / F64(dots.size) }
 
 fn share_of_bright_chalk(dots: [F64]) -> F64 { F64(dots.count(dot => dot > 120)) / F64(dots.size) }

@@ -15,9 +15,10 @@ test "the same name and seed give the same sheet, printed or saved" with scenari
 
 test "the command draws the shop for just the name and the seed that it's given" with scenarios {
   with_tool(() => {
-    story = Story("Zoë Finch", -7)
-    expect run_command("'Zoë Finch' -7") == CommandResult { stdout: sheet.draw(story) }
-    expect run_command("'Zoë Finch' -7 --preview") == CommandResult { stdout: preview.draw(story) }
+    story = Story("Zoë Finch", -9_007_199_254_740_993)
+    arguments = "'Zoë Finch' -9007199254740993"
+    expect run_command(arguments) == CommandResult { stdout: sheet.draw(story) }
+    expect run_command("{arguments} --preview") == CommandResult { stdout: preview.draw(story) }
   })
 }
 

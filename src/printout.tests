@@ -150,6 +150,10 @@ fn Group.text(self, tag: Tag) -> Mark {
 
 pub fn Printout.layer(self, id: Str) -> List<Mark> { @marks.filter(mark => mark.layer == id) }
 
+pub fn Printout.without_words(self) -> Printout {
+  Printout { marks: @marks.filter(mark => mark.words == "") }
+}
+
 pub fn Mark.points(self) -> List<Vec> { @strokes.flat_map(stroke => stroke) }
 
 // Returns the lines of writing that are wholly inside a shape, joined by spaces.

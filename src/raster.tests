@@ -44,6 +44,11 @@ pub fn Raster.through(self, hole: Stroke) -> List<F64> {
   seen
 }
 
+pub fn Raster.dot_at(self, point: Vec) -> F64 {
+  at = (point - @corner) * dots_per_mm
+  @dots[at.y.to_int_clamped(0, @rows) * @columns + at.x.to_int_clamped(0, @columns)]
+}
+
 fn Raster.paint(edit self, mark: Mark) {
   var inked = match mark.kind {
     :fill => @filled(mark.strokes)
