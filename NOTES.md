@@ -24,6 +24,8 @@
 - A name has no limit on its length. A long one is written smaller, until it fits.
 - A name with a character that the chalk alphabet lacks is set in the viewer's own font. Accents that
   pile up past the name's space are cut off there.
+- The caption in the waste paper gives the seed, and then the name.
+- A tab is glued on its tinted side, unless its label or the directions say otherwise (A, B and C).
 - The name only helps to pick the customer. It says nothing about how they look.
 - A seed is any whole number that fits in 64 bits, with a sign.
 - Pulling the ticket also brings the shadow itself out of the shop, with a line about why the money

@@ -18,19 +18,45 @@ thickness:
 - There's ticket under all the floor that's set aside for the two holes, at both ends of its travel
   and everywhere between, even if it's 2 mm out of place.
 - At each end, each hole is over the part of the ticket that's set aside for the right picture, and
-  over no other picture's, if the ticket is less than 2 mm out of place.
-- Nothing is in the ticket's way, with half a millimeter to spare on each side, and it's stopped at
-  both ends.
+  over no other picture's, if the ticket is less than 2 mm out of place. With that much error, the
+  purchase's part can't be seen at all while the ticket is pushed in.
+- Nothing is in the ticket's way, with half a millimeter to spare on each side. It's stopped at both
+  ends, even if it has drifted to one side, and at least 25 mm always sticks out to pull it by.
+
+Those proofs stop at the measurements. That the sheet is cut, folded and painted to them is only
+tested.
+
+**Proved,** in src/story.stet: a name that's accepted has only characters that an SVG file can hold.
+Which names are accepted, and how they're drawn, is only tested.
+
+**Checked by the compiler:** the story and the drawing can't use a clock, the system's random numbers
+or a file, so they depend on the name and the seed alone.
 
 **Checked on every run:** each hole stays within the floor that's set aside for it.
 
-**Tested for every case:** every tab lands on its mark with the glued sides facing, no glue goes where
-the ticket slides, and the folded panels and the ticket's outline have the measurements that the proofs
-use. Every possible customer has two sound heels, cuts that never meet, and no thin neck or sliver.
+**Tested on the finished SVG,** which the tests read back and paint for themselves, with no browser:
+- Folded along its printed creases, as its own key says, the sheet makes the walls, the counter and
+  the sleeve. Each tab lands on the mark with its letter (C behind the back wall), glued on the side
+  that the sheet says, and no glue goes where the ticket slides. The sleeve and the ticket have the
+  measurements that the proofs use. All sheets share these folds and marks.
+- For every purchase, the hole is all dark and then all floorboards, with the ticket up to 1.9 mm out
+  of place. With it in place, the basket is empty and then shows all of that purchase's picture and
+  its name.
+- On sample seeds, the heels fold toward you, the holes are where the proofs expect, and cutting frees
+  just the three pieces and the basket's middle.
+- On awkward and generated names, the name and the note are on the ticket's exposed end, and the name
+  changes nothing outside its two spaces. On one sheet, every line of writing stands out from its
+  background.
 
-**Tested on samples:** cutting along the finished SVG's lines frees just the three pieces and the
-basket's middle. As Chromium draws it, the ink under the hole is all dark and then all floorboards, the
-basket fills, and the sheet prints on one page. The name and the note are on the ticket, and the same
-name and seed give the same sheet.
+**Tested for every customer,** apart from the sheet: two sound heels, cuts that never meet, no thin
+neck or sliver, and a shadow that's all dark and doesn't cover the line beside it.
 
-Nobody has built it from real card yet.
+**Pinned,** in src/same_shop.tests: the stories of 502 names and seeds, and the pictures of twelve, one
+for each purchase. A change to any of them fails a test.
+
+**Tested on the built program:** an XML parser reads the sheet and the preview for awkward names. If
+Chromium is installed, it draws four sheets to check the ink under the holes, and one more to check
+that a pile of accents stays in its space. It also prints a sheet on one page.
+
+Nobody has built it from real card yet. A name that's set in the viewer's font looks only as good as
+that font, and a very long name is too small to read.
