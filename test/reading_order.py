@@ -3,6 +3,7 @@
 import html
 import json
 import os
+import random
 import re
 import shutil
 import subprocess
@@ -23,10 +24,33 @@ function printed(text, from) {
   });
 }
 
+// This is how a web page would show the same line, as part of a paragraph that holds the name.
+function usual(line, name) {
+  const paragraph = document.body.appendChild(document.createElement("pre"));
+  paragraph.dir = "auto";
+  paragraph.textContent = name;
+  paragraph.dir = getComputedStyle(paragraph).direction;
+  paragraph.textContent = line;
+  return leftToRight(line, 0, i => {
+    const range = new Range();
+    range.setStart(paragraph.firstChild, i);
+    range.setEnd(paragraph.firstChild, i + 1);
+    const box = range.getBoundingClientRect();
+    return box.x + box.width / 2;
+  });
+}
+
 const spaces = [...document.querySelectorAll("svg")].map(space => {
   return [...space.querySelectorAll("text")].map(text => {
     const from = text.textContent.match(/^(Seed 7, for )?/)[0].length;
-    return {printed: printed(text, from)};
+    const cells = [...Array(text.getNumberOfChars()).keys()].map(i => text.getExtentOfChar(i));
+    return {
+      printed: printed(text, from),
+      usual: usual(text.textContent.slice(from), space.dataset.name),
+      left: Math.min(...cells.map(cell => cell.x)),
+      right: Math.max(...cells.map(cell => cell.x + cell.width)),
+      width: text.textLength.baseVal.value,
+    };
   });
 });
 document.body.textContent = JSON.stringify(spaces);
@@ -37,7 +61,8 @@ def spaces_of(name):
     """Returns the name's two spaces, on the ticket and in the caption, as pictures of their own."""
     sheet = xml.fromstring(subprocess.check_output([os.environ["PROGRAM"], "--", name, "7"]))
     groups = [sheet.find(f".//{SVG}g[@clip-path='url(#{id})']") for id in ["name", "caption"]]
-    return [f"<svg>{xml.tostring(group, 'unicode')}</svg>" for group in groups]
+    start = f"<svg data-name='{html.escape(name)}'>"
+    return [start + xml.tostring(group, "unicode") + "</svg>" for group in groups]
 
 
 def lay_out(names):
@@ -62,3 +87,27 @@ xml.register_namespace("", SVG[1:-1])
 GEORGE = "\u05d2'\u05d5\u05e8\u05d2'"
 for [line] in lay_out([GEORGE]):
     assert line["printed"] == GEORGE[::-1], f"George is misspelled: {line['printed'][::-1]!a}"
+
+# Any name reads as it would on a web page, whatever scripts it mixes and wherever its lines break.
+ALPHABETS = [
+    "\u0141ab", "\u0416\u0438\u043a", "\u03a9\u03b2\u03b3",  # Latin, Cyrillic and Greek
+    "\u05d0\u05d1\u05d2", "\u062f\u0631\u0648", "\u07ca\u07d3\u07d5",  # Hebrew, Arabic and N'Ko
+]
+FORMS = ["{}", "{}'", "{}.", "({})", "{}, 3", "2 {}", "{}-"]
+chance = random.Random(1)
+
+
+def word():
+    return chance.choice(FORMS).format("".join(chance.sample(chance.choice(ALPHABETS), 3)))
+
+
+names = [" ".join(word() for _ in range(1 + n % 12)) for n in range(120)]
+spaces = lay_out(names)
+assert len(spaces) == 2 * len(names)
+for i, lines in enumerate(spaces):
+    name = names[i // 2]
+    assert lines, f"{name!a} isn't set in a font"
+    for line in lines:
+        assert line["printed"] == line["usual"], f"{name!a} is out of order: {line!a}"
+        is_in_place = abs(line["left"]) < 0.1 and abs(line["right"] - line["width"]) < 0.1
+        assert is_in_place, f"{name!a} isn't where its width was set aside: {line!a}"
