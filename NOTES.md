@@ -24,6 +24,7 @@
 - A name has no limit on its length. A long one is written smaller, until it fits.
 - A name with a character that the chalk alphabet lacks is set in the viewer's own font. Accents that
   pile up past the name's space are cut off there.
+- A name runs the way that its first letter does, so a Hebrew or Arabic one reads from right to left.
 - The caption in the waste paper gives the seed, and then the name.
 - A tab is glued on its tinted side, unless its label or the directions say otherwise (A, B and C).
 - The name only helps to pick the customer. It says nothing about how they look.

@@ -25,7 +25,9 @@ test "every line of writing stands out from what's behind it, and isn't painted 
 }
 
 test "a short name is written at least 3 mm tall" {
-  [name] = Printout(sheet.draw(Story("Ada", 7))).marks.filter(mark => mark.words == "Ada")
+  [name] = Printout(sheet.draw(Story("Ada", 7)))
+      .layer("pictures")
+      .filter(mark => mark.words == "Ada")
     else panic("expected the name once")
   (low, high) = bounds(name.points(), 0)
   expect high.x - low.x >= 3  // The ticket lies on its side.

@@ -46,9 +46,23 @@ fn handwritten(text: Str) -> Writing? {
 // A word or a line, and its width at a size of 1.
 type Run { text: Text, width: F64 }
 
+// These have SVG's names for left to right, and right to left.
+type Direction = ltr | rtl
+
+// Text runs the way that its first letter does. That decides where its punctuation goes, and the
+// order of words in different scripts. The ranges are those that Unicode keeps for right to left.
+fn direction_of(text: Str) -> Direction {
+  letters = text.char_list().filter(c => unicode.is_letter(c))
+  match Int(letters.first() else return :ltr) {
+    0x590..=0x8ff | 0xfb1d..=0xfdff | 0xfe70..=0xfeff | 0x10800..=0x10fff | 0x1e800..=0x1efff =>
+      :rtl
+    else => :ltr
+  }
+}
+
 // Text that has been measured, a word at a time. If any of it is outside the alphabet, it's all set
 // in a font, which is made to fit an estimate of its width.
-type Passage { words: List<Run>, gap: F64, is_handwritten: Bool }
+type Passage { words: List<Run>, gap: F64, is_handwritten: Bool, direction: Direction = :ltr }
 
 fn measure(text: Str) -> Passage {
   words = text.words().list()
@@ -66,7 +80,7 @@ fn measure(text: Str) -> Passage {
 
   estimated =
     words.map(word => Run { text: word, width: F64(max(unicode.display_width(word), 1)) * 0.75 })
-  Passage { words: estimated, gap: 0.4, is_handwritten: false }
+  Passage { words: estimated, gap: 0.4, is_handwritten: false, direction: direction_of(text) }
 }
 
 // Breaks between words, so that a line is only too wide if one word is.
@@ -99,7 +113,7 @@ fn Passage.fit(self, largest: F64, width: F64, height: F64) -> F64 {
 }
 
 fn Passage.write(self, frame: Frame, line: Run, size: F64, color: Chalk) -> Html {
-  if not @is_handwritten { return typeset(frame, line, size, color) }
+  if not @is_handwritten { return @typeset(frame, line, size, color) }
   writing = handwritten(line.text) else panic("the words were measured in this alphabet")
   scale = size / capital_height
   strokes = writing.strokes.map(stroke => stroke.map(at => {
@@ -109,9 +123,11 @@ fn Passage.write(self, frame: Frame, line: Run, size: F64, color: Chalk) -> Html
   "<g aria-label='{line.text}'>{svg.line(strokes, color.color, 0.04 + size * 0.1)}</g>\n"
 }
 
-fn typeset(frame: Frame, line: Run, size: F64, color: Chalk) -> Html {
+// The line is anchored by its middle, which is in the same place whichever way it runs.
+fn Passage.typeset(self, frame: Frame, line: Run, size: F64, color: Chalk) -> Html {
+  length = line.width * 10
   svg.placed(frame.scaled(size / 10, -size / 10), """
-    <text aria-label='{line.text}' font-family='sans-serif' font-size='13' fill='{color.color}' textLength='{(line.width * 10).to_fixed(2)}' lengthAdjust='spacingAndGlyphs'>{line.text}</text>
+    <text aria-label='{line.text}' x='{(length / 2).to_fixed(2)}' text-anchor='middle' direction='{@direction.name}' font-family='sans-serif' font-size='13' fill='{color.color}' textLength='{length.to_fixed(2)}' lengthAdjust='spacingAndGlyphs'>{line.text}</text>
     """)
 }
 
@@ -175,6 +191,21 @@ test "common names are handwritten, and others are set in a font" {
   expect handwritten(each("Ada O'Neill-Smith 3rd", "Zoë Núñez", "Åsa Dvořák")) is not none
   expect handwritten(each("影子", "Тень", "Łucja", "\u{301}")) is none
   expect write(Frame.upright(vec(0, 0)), "<影>", 3).text().contains(">&lt;影&gt;</text>")
+}
+
+test direction_of {
+  "Łucja"     => :ltr
+  "影"        => :ltr
+  "42 !"      => :ltr
+  "Sarah שרה" => :ltr
+  "שרה Sarah" => :rtl
+  "2 (محمد)"  => :rtl
+  "\u{1e900}" => :rtl
+}
+
+test "every line of a passage runs the way that its first letter does" {
+  lines = paragraph(Frame.upright(vec(0, 0)), "שרה Sarah Cohen", 3, 12, 30, :white).into_text()
+  expect lines.count("<text ") == 3 and lines.count("direction='rtl'") == 3
 }
 
 test "an accent takes the place of the dot on an i" { expect handwritten("í")?.strokes.size == 2 }

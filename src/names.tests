@@ -36,7 +36,7 @@ test "any name is on the printed ticket" (name: Name, seed: Int) {
 
 // The name's place on the ticket, and the caption's in the waste paper. Nothing else is in them.
 const name_space = on_ticket.stroke("95,26.8 120,26.8 120,38.7 95,38.7")
-const caption_space = Frame { origin: vec(0, 0) }.stroke("8,215 100,215 100,222 8,222")
+const caption_space = Frame { origin: vec(0, 0) }.stroke("8,216.3 100,216.3 100,222 8,222")
 
 // There's no telling how far a font's ink goes, so only a clip will do.
 fn is_kept_to_a_name_space(mark: Mark) -> Bool {
@@ -78,5 +78,6 @@ test "any name leaves the rest of the sheet alone" (name: Name) {
 
 test "the caption gives the seed before the name, which could otherwise turn 12 into 21" {
   printout = Printout(sheet.draw(Story("Ada\u{202e}", 12)))
-  expect printout.words_in(caption_space) == "Seed 12, for Ada\u{202e}"
+  caption = Frame { origin: vec(0, 0) }.stroke("8,213 100,213 100,222 8,222")
+  expect printout.words_in(caption) == "Seed 12, for Ada\u{202e}"
 }

@@ -138,7 +138,9 @@ fn Group.path(self, tag: Tag) -> Mark {
 }
 
 fn Group.text(self, tag: Tag) -> Mark {
-  baseline: Stroke = [@frame.origin, @frame.place(vec(number(tag.value("textLength")), 0))]
+  if tag.value("text-anchor") != "middle" { panic("an unknown anchor") }
+  (middle, reach) = (number(tag.value("x")), number(tag.value("textLength")) / 2)
+  baseline: Stroke = [@frame.place(vec(middle - reach, 0)), @frame.place(vec(middle + reach, 0))]
   Mark {
     ..@mark,
     kind: :font,

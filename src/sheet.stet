@@ -64,16 +64,11 @@ table meaning_of(fold: Fold) -> Str {
 fn key(story: Story) -> List<Html> {
   at = Frame.upright(vec(74, 230))
   var marks: List<Html> = [
-    lettering.centered(Frame.upright(vec(54, 213)), "The Shadow Pawnshop", 4, :slate),
-    lettering.fenced(
-      "caption",
-      Frame.upright(vec(54, 218.4)),
-      "Seed {story.seed}, for {story.name}",  // A name can reverse whatever comes after it.
-      2.2,
-      88,
-      4,
-      :slate,
-    ),
+    lettering.centered(Frame.upright(vec(54, 211)), "The Shadow Pawnshop", 4, :slate),
+    lettering.centered(Frame.upright(vec(54, 215.6)), "Seed {story.seed}, for", 2.2, :slate),
+
+    // The name is set apart from the seed, since it may run from right to left.
+    lettering.fenced("caption", Frame.upright(vec(54, 219)), story.name, 2.2, 88, 4, :slate),
     cut_line(at.strokes("0,0 22,0")),
     lettering.write(at.moved(0, -3.6), "cut", 2, :slate),
   ]

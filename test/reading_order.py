@@ -12,13 +12,13 @@ import xml.etree.ElementTree as xml
 
 SVG = "{http://www.w3.org/2000/svg}"
 SCRIPT = """
-function leftToRight(line, from, middleOf) {
-  const places = [...Array(line.length).keys()].slice(from).filter(i => line[i] != " ");
+function leftToRight(line, middleOf) {
+  const places = [...Array(line.length).keys()].filter(i => line[i] != " ");
   return places.sort((a, b) => middleOf(a) - middleOf(b)).map(i => line[i]).join("");
 }
 
-function printed(text, from) {
-  return leftToRight(text.textContent, from, i => {
+function printed(text) {
+  return leftToRight(text.textContent, i => {
     const box = text.getExtentOfChar(i);
     return box.x + box.width / 2;
   });
@@ -31,7 +31,7 @@ function usual(line, name) {
   paragraph.textContent = name;
   paragraph.dir = getComputedStyle(paragraph).direction;
   paragraph.textContent = line;
-  return leftToRight(line, 0, i => {
+  return leftToRight(line, i => {
     const range = new Range();
     range.setStart(paragraph.firstChild, i);
     range.setEnd(paragraph.firstChild, i + 1);
@@ -42,11 +42,10 @@ function usual(line, name) {
 
 const spaces = [...document.querySelectorAll("svg")].map(space => {
   return [...space.querySelectorAll("text")].map(text => {
-    const from = text.textContent.match(/^(Seed 7, for )?/)[0].length;
     const cells = [...Array(text.getNumberOfChars()).keys()].map(i => text.getExtentOfChar(i));
     return {
-      printed: printed(text, from),
-      usual: usual(text.textContent.slice(from), space.dataset.name),
+      printed: printed(text),
+      usual: usual(text.textContent, space.dataset.name),
       left: Math.min(...cells.map(cell => cell.x)),
       right: Math.max(...cells.map(cell => cell.x + cell.width)),
       width: text.textLength.baseVal.value,
