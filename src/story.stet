@@ -135,6 +135,10 @@ test "a name has to be visible, and on one line" {
   expect is_name(each("A", "影", " <Ada> & 'Co' "))
 }
 
+test "what's left of a pasted picture or annotation isn't a name" {
+  expect not is_name(each("\u{fffc}", "\u{fff9}\u{fffa}\u{fffb}"))
+}
+
 // Refusing every name would keep `is_name`'s claim, so this checks that it refuses no more than it
 // should. U+10FE80 to U+10FEFF are how an argument's stray bytes arrive.
 test "any character may be in a name, but for controls, line breaks and what isn't text" {
