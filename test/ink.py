@@ -15,10 +15,10 @@ SVG = "{http://www.w3.org/2000/svg}"
 
 
 def chromium(sheet, *options):
-    subprocess.run(
+    return subprocess.run(
         ["chromium", "--headless", "--no-sandbox", "--disable-gpu", "--user-data-dir=profile",
          *options, "file://" + os.path.abspath(sheet)],
-        check=True, capture_output=True, timeout=120)
+        check=True, capture_output=True, timeout=120).stdout.decode()
 
 
 def render(sheet):
@@ -106,6 +106,30 @@ def check_name_stays_in_its_spaces(name):
     assert len(on_ticket) + len(in_caption) == len(inked), "the name's ink strays"
 
 
+def check_inkless_names_are_refused():
+    """Asks Chromium which characters leave no ink, and gives each of them as a name."""
+    open("inkless.html", "w").write(r"""<body><script>
+        const pen = document.createElement("canvas").getContext("2d"), inkless = [];
+        pen.font = "26px sans-serif";
+        for (let code = 1; code < 0x20000; code++) {
+          const c = String.fromCodePoint(code);
+          if (/\p{Surrogate}|\p{Unified_Ideograph}|[\uac00-\ud7a3]/u.test(c)) continue;
+          const ink = pen.measureText(c);
+          if (ink.actualBoundingBoxAscent + ink.actualBoundingBoxDescent <= 0) inkless.push(code);
+        }
+        document.body.textContent = inkless.join(" ");
+        </script>""")
+    codes = re.search(r"<body>([\d ]+)", chromium("inkless.html", "--dump-dom"))[1].split()
+    inkless = [chr(int(code)) for code in codes]
+    assert " " in inkless and "A" not in inkless
+
+    def is_refused(name):
+        return subprocess.run([os.environ["PROGRAM"], name, "1"], capture_output=True).returncode == 2
+
+    accepted = [name for name in inkless if not is_refused(name)]
+    assert not accepted, f"these names print nothing: {accepted!a}"
+
+
 if not shutil.which("chromium"):
     open(os.environ["SKIP_FILE"], "w").write("Chromium isn't installed")
     sys.exit(0)
@@ -114,6 +138,7 @@ for seed in range(4):
     check(seed)
 
 check_name_stays_in_its_spaces("Ada" + "\u0308\u030a\u0316" * 120)
+check_inkless_names_are_refused()
 
 chromium("sheet.svg", "--print-to-pdf=sheet.pdf")
 assert open("sheet.pdf", "rb").read().count(b"/MediaBox") == 1, "the sheet isn't one page"
