@@ -57,7 +57,8 @@ for each purchase. A change to any of them fails a test.
 **Tested on the built program:** an XML parser reads the sheet and the preview for awkward names. If
 Chromium is installed, it draws four sheets to check the ink under the holes, and one more to check
 that a pile of accents stays in its space. It checks that 120 names in mixed scripts read in the right
-order, and prints a sheet on one page.
+order, and that a character that leaves no ink is refused as a name. It also prints a sheet on one
+page.
 
 Nobody has built it from real card yet. A name that's set in the viewer's font looks only as good as
 that font, and a very long name is too small to read.

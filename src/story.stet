@@ -24,9 +24,13 @@ spec fn is_xml_character(c: Char) -> Bool {
   Int(c) is 0x9 | 0xa | 0xd | 0x20..=0xd7ff | 0xe000..=0xfffd | 0x10000..=0x10ffff
 }
 
+// A font needn't draw anything for a space, a formatting code or a code that's unassigned.
 fn is_visible(c: Char) -> Bool {
-  is_blank_symbol = c is '\u{2800}' | '\u{1d159}'  // Braille's space, and music's.
-  unicode.category(c).label != "Zs" and not unicode.is_default_ignorable(c) and not is_blank_symbol
+  // These are Braille's space, music's, and the stand-in for a picture.
+  is_blank_symbol = c is '\u{2800}' | '\u{1d159}' | '\u{fffc}'
+  unicode.category(c).label is not "Zs" | "Cf" | "Cn"
+    and not unicode.is_default_ignorable(c)
+    and not is_blank_symbol
 }
 
 // XML has no way to write most control characters, or U+FFFE and U+FFFF.
@@ -137,6 +141,15 @@ test "a name has to be visible, and on one line" {
 
 test "what's left of a pasted picture or annotation isn't a name" {
   expect not is_name(each("\u{fffc}", "\u{fff9}\u{fffa}\u{fffb}"))
+}
+
+test "any one letter or digit is a name, but for Hangul's four blank fillers" {
+  for code in 0..0x110000 {
+    c = Char.of(u32(code)) else continue
+    if unicode.is_letter(c) or unicode.is_digit(c) {
+      expect is_name("{c}") == (code is not 0x115f | 0x1160 | 0x3164 | 0xffa0)
+    }
+  }
 }
 
 // Refusing every name would keep `is_name`'s claim, so this checks that it refuses no more than it
