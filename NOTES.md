@@ -4,6 +4,15 @@
 - Is the broker's note meant to be hidden until the ticket is pulled? The spec says only that the
   "exposed end" carries it, so it's on the end that always sticks out. What the loan was for stays
   hidden until the pull.
+- Does it work in real card? Nobody has built one. The base is exactly as deep as the floor, with
+  nothing added for wrapping round the ticket, and only the two heel creases hold the customer up.
+  If the ticket binds or the customer sags, it needs a deeper base or a prop.
+- Should a long word in a name be broken across lines? Lines break only at spaces, so
+  "Featherstonehaugh-Cholmondeley" is written 1.1 mm tall, where a short name gets 3.4. Breaking at
+  hyphens would about double that, and would change the tickets of such names.
+- Should the broker's note agree with the picture? It's picked on its own, so it may say "Top shelf"
+  when the free place is on the shelf below (Ada Finch, 7), or "your hat" to someone who has none.
+  Making them agree would change existing shops, against rule 6.
 
 ## What must always hold
 1. I never see past the ticket. It fills the whole silhouette, and the basket, at both ends of its
@@ -27,6 +36,7 @@
 - A name runs the way that its first letter does, so a Hebrew or Arabic one reads from right to left.
 - The caption in the waste paper gives the seed, and then the name.
 - A tab is glued on its tinted side, unless its label or the directions say otherwise (A, B and C).
+- The empty basket has one loose button in it.
 - The name only helps to pick the customer. It says nothing about how they look.
 - A seed is any whole number that fits in 64 bits, with a sign.
 - Pulling the ticket also brings the shadow itself out of the shop, with a line about why the money

@@ -14,12 +14,12 @@ You'll need scissors, a craft knife and glue. The directions are on the sheet. T
 
 ## How sure it is
 **Proved,** in src/slide.stet, of the mechanism's measurements, with the card taken to have no
-thickness:
+thickness, and the ticket to stay square in its sleeve:
 - There's ticket under all the floor that's set aside for the two holes, at both ends of its travel
   and everywhere between, even if it's 2 mm out of place.
-- At each end, each hole is over the part of the ticket that's set aside for the right picture, and
-  over no other picture's, if the ticket is less than 2 mm out of place. With that much error, the
-  purchase's part can't be seen at all while the ticket is pushed in.
+- At each end, each hole is over the right picture's part of the ticket and no other's, and the
+  purchase's part is hidden while the ticket is pushed in. Both hold if the ticket is less than 2 mm
+  out of place.
 - Nothing is in the ticket's way, with half a millimeter to spare on each side. It's stopped at both
   ends, even if it has drifted to one side, and at least 25 mm always sticks out to pull it by.
 
@@ -49,7 +49,8 @@ or a file, so they depend on the name and the seed alone.
   background.
 
 **Tested for every customer,** apart from the sheet: two sound heels, cuts that never meet, no thin
-neck or sliver, and a shadow that's all dark and doesn't cover the line beside it.
+neck or sliver (but for tips under 6 mm long, such as a hat's brim), and a shadow that's all dark and
+doesn't cover the line beside it.
 
 **Pinned,** in src/same_shop.tests: the stories of 502 names and seeds, and the pictures of twelve, one
 for each purchase. A change to any of them fails a test.
