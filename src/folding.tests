@@ -321,3 +321,11 @@ test "the printed directions send each tab to the right panel, and none to the t
   expect printout.directions().contains("Fold C up, and glue it to the back of that wall.")
   expect printout.directions().contains("Never cut the heels.")
 }
+
+// C has to go down past the ticket and out behind the wall, and D under the ticket and the base.
+test "the creases of C and D leave three thicknesses of 0.25 mm card for going round the ticket" {
+  (letter, with_no_card) = each(("C", 96.0 + 96.0), ("D", 0.0))
+  crease =
+    printed().tab(letter).map(at => at.y - on_floor.origin.y).min() else panic("an empty tab")
+  expect crease >= with_no_card + 0.75
+}
