@@ -38,9 +38,9 @@ table Turn | meaning: Str      | degrees: F64 {
 data Flap { edge: Stroke, turn: Turn }
 
 // A place in the model, in millimeters, where z is the height above the table.
-data Spot { x: F64, y: F64, z: F64 }
+pub data Spot { x: F64, y: F64, z: F64 }
 
-Spot is vector
+pub Spot is vector
 
 // The floor and the counter's front are held still. These are points in them, on the sheet.
 const in_floor = vec(110, 120)
@@ -80,14 +80,14 @@ fn Flap.turned(self, at: Spot) -> Spot {
   Spot { x: at.x + shift.x, y: at.y + shift.y, z: reach * angle.sin() + at.z * angle.cos() }
 }
 
-fn middle(points: [Vec]) -> Vec {
+pub fn middle(points: [Vec]) -> Vec {
   vec(points.sum(at => at.x), points.sum(at => at.y)) / F64(points.size)
 }
 
 // Where a convex area of the sheet is once it's folded, and which way its printed side faces.
-data Extent { low: Spot, high: Spot, facing: Spot }
+pub data Extent { low: Spot, high: Spot, facing: Spot }
 
-fn spot(x: F64, y: F64, z: F64) -> Spot { Spot { x, y, z } }
+pub fn spot(x: F64, y: F64, z: F64) -> Spot { Spot { x, y, z } }
 
 // This rounds to a hundredth of a millimeter, as the sheet does.
 fn Spot.rounded(self) -> Spot {
@@ -116,12 +116,13 @@ fn folded(flaps: [Flap], area: [Vec], start: Spot) -> Spot {
 }
 
 // Folds the shop, and measures an area from the floor's back left corner.
-fn Printout.in_shop(self, area: [Vec]) -> Extent {
-  flaps = @flaps(in_floor)
+fn in_shop(flaps: [Flap], area: [Vec]) -> Extent {
   extent_of(area, at => folded(flaps, area, at) - spot(on_floor.origin.x, on_floor.origin.y, 0))
 }
 
-fn box(frame: Frame, left: F64, top: F64, right: F64, bottom: F64) -> Stroke {
+fn Printout.in_shop(self, area: [Vec]) -> Extent { in_shop(@flaps(in_floor), area) }
+
+pub fn box(frame: Frame, left: F64, top: F64, right: F64, bottom: F64) -> Stroke {
   [vec(left, top), vec(right, top), vec(right, bottom), vec(left, bottom)].map(
     at => frame.place(at)
   )
@@ -132,7 +133,7 @@ const down = spot(0, 0, -1)
 const forward = spot(0, 1, 0)
 const rightward = spot(1, 0, 0)
 
-fn printed(seed: Int = 7) -> Printout { Printout(sheet.draw(Story("Ada", seed))) }
+pub fn printed(seed: Int = 7) -> Printout { Printout(sheet.draw(Story("Ada", seed))) }
 
 test "the key tells its four lines apart, and explains every cut and fold" {
   printout = printed()
@@ -218,21 +219,46 @@ test "the printed holes are within the floor that the ticket is proved to fill" 
   expect basket.all(at => Opening.basket.bounds.has((at - on_floor.origin).exact()))
 }
 
-// Folds the counter, and stands it up to face the front, with its foot on the floor's mark.
-fn Printout.in_counter(self, area: [Vec]) -> Extent {
-  flaps = @flaps(in_counter_front)
-  [foot] = @patches("E", :tab) else panic("expected one foot")
-  [landing] = @patches("E", :landing) else panic("expected one mark for the foot")
-  shift = @in_shop(landing).low - extent_of(foot, at => stood_up(folded(flaps, foot, at))).low
-  extent_of(area, at => stood_up(folded(flaps, area, at)) + shift)
+// The shop and the counter, folded and put together.
+pub type Model {
+  printout: Printout,
+  pub shop: Stroke,
+  pub counter: Stroke,
+  shop_flaps: List<Flap>,
+  counter_flaps: List<Flap>,
+  counter_shift: Spot = Spot { x: 0, y: 0, z: 0 },
+}
+
+// The counter faces the front, in line with E's mark. It's pushed down until E touches the floor,
+// and back until F touches the wall, so their middles are one thickness away from those.
+pub fn Model.new(printout: Printout, card: F64) -> Model {
+  var model = Model {
+    printout,
+    shop: printout.piece_around(in_floor),
+    counter: printout.piece_around(in_counter_front),
+    shop_flaps: printout.flaps(in_floor),
+    counter_flaps: printout.flaps(in_counter_front),
+  }
+
+  (foot, mark) = (model.tab("E").low, model.landing("E").low)
+  model.counter_shift = spot(mark.x - foot.x, card - model.tab("F").low.y, card - foot.z)
+  model
+}
+
+// Measures an area of either piece from the floor's back left corner.
+pub fn Model.extent(self, area: [Vec]) -> Extent {
+  if is_inside(middle(area), @shop) { return in_shop(@shop_flaps, area) }
+  extent_of(area, at => stood_up(folded(@counter_flaps, area, at)) + @counter_shift)
+}
+
+pub fn Model.tab(self, letter: Str) -> Extent { @extent(@printout.tab(letter)) }
+
+pub fn Model.landing(self, letter: Str) -> Extent {
+  [mark] = @printout.patches(letter, :landing) else panic("expected one mark with this letter")
+  @extent(mark)
 }
 
 fn stood_up(at: Spot) -> Spot { spot(at.x, at.z, -at.y) }
-
-fn Printout.in_model(self, area: [Vec]) -> Extent {
-  is_on_shop = is_inside(middle(area), @piece_around(in_floor))
-  if is_on_shop { @in_shop(area) } else { @in_counter(area) }
-}
 
 type Role = tab | landing
 
@@ -261,21 +287,21 @@ fn Printout.glue_facing(self, letter: Str) -> Spot {
   is_on_back = @words_in(tab).contains("glue the other side")
     or (letter is "A" | "B"
       and @directions().contains("A and B round the edge, and glue their blank"))
-  @in_model(tab).facing * if is_on_back { -1.0 } else { 1.0 }
+  Model(self, 0).tab(letter).facing * if is_on_back { -1.0 } else { 1.0 }
 }
 
 test "each lettered tab folds onto the mark with its letter, with its glue toward the mark" {
   printout = printed()
   letter = each("A", "B", "D", "E", "F", "G")
-  [mark] = printout.patches(letter, :landing) else panic("expected one mark with this letter")
-  (tab, landing) = (printout.in_model(printout.tab(letter)), printout.in_model(mark))
+  model = Model(printout, 0)
+  (tab, landing) = (model.tab(letter), model.landing(letter))
   expect (tab.low, tab.high) == (landing.low, landing.high)
   expect printout.glue_facing(letter) == landing.facing * -1
 }
 
 test "tab C, which has no mark, folds up behind the back wall, with its glue toward the wall" {
   printout = printed()
-  tab = printout.in_model(printout.tab("C"))
+  tab = Model(printout, 0).tab("C")
   expect printout.words_in(printout.tab("C")) == "C: glue the other side, behind the back wall"
   expect (tab.low, tab.high) == (spot(2, 0, 0), spot(90, 0, 7))
   expect printout.glue_facing("C") == forward

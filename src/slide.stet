@@ -10,6 +10,15 @@ pub const floor = Rect { left: 0, top: 0, right: 92 * mm, bottom: 96 * mm }
 pub const travel = 43 * mm
 pub const stop_width = 6 * mm
 
+// The range of card that the sheet is made for.
+pub const thinnest_card = 18
+pub const thickest_card = 25
+
+// Card is reckoned to bend about the middle of its thickness, so these measure to the middle of the
+// sleeve's four sides, and from the middle of the floor down to the middle of the base.
+pub const sleeve = floor
+pub const sleeve_height = 0
+
 // The gap on each side of the ticket, which lets it slide.
 const clearance = 60
 
@@ -67,10 +76,14 @@ spec fn shows_only(patch: Patch, x: Int, y: Int) -> Bool {
   every other: Patch { is_within(other.area(), x, y) == (other == patch) }
 }
 
-// Whether a point is past a side of the sleeve, past its closed end, or out through a stop.
-spec fn is_through_paper(x: Int, y: Int) -> Bool {
+// Whether a point is past a side of the sleeve, past its closed end, or out through a stop. Each of
+// those takes half of the card's thickness from the room inside.
+spec fn is_through_paper(x: Int, y: Int, card: Int) -> Bool {
   is_in_mouth = floor.top + stop_width < y < floor.bottom - stop_width
-  x < floor.left or y <= floor.top or y >= floor.bottom or (x > floor.right and not is_in_mouth)
+  2 * (x - sleeve.left) < card
+    or 2 * (y - sleeve.top) <= card
+    or 2 * (sleeve.bottom - y) <= card
+    or (2 * (sleeve.right - x) < card and not is_in_mouth)
 }
 
 // There's ticket under every point of both holes, however far it's pulled, even if it's 2 mm out.
@@ -95,20 +108,26 @@ pub proof fn holes_show_the_right_pictures(at: Point, error: Point) {
 }
 
 // Nothing is in the ticket's way along its travel, with half a millimeter to spare on each side.
-pub proof fn ticket_slides_freely(at: Point, pull: Int, drift: Int) {
-  require 0 <= pull <= travel, -50 <= drift <= 50
-  claim if is_on_ticket(at.x, at.y) { not is_through_paper(at.x + pull, at.y + drift) }
+pub proof fn ticket_slides_freely(at: Point, pull: Int, drift: Int, card: Int) {
+  require 0 <= pull <= travel, -50 <= drift <= 50, 18 <= card <= 25
+  claim if is_on_ticket(at.x, at.y) { not is_through_paper(at.x + pull, at.y + drift, card) }
+}
+
+// The floor and the base leave more than the ticket's thickness between them.
+pub proof fn ticket_is_not_pinched(card: Int) {
+  require 18 <= card <= 25
+  claim card < sleeve_height - card
 }
 
 // It can't go past either end: its heel meets the wall, and 4 mm of each shoulder meets a stop,
 // even if it has drifted right over to one side.
-pub proof fn ticket_stops_at_both_ends(pull: Int, along: Int, drift: Int) {
-  require 0 <= along <= 400, -clearance <= drift <= clearance
+pub proof fn ticket_stops_at_both_ends(pull: Int, along: Int, drift: Int, card: Int) {
+  require 0 <= along <= 400, -clearance <= drift <= clearance, 18 <= card <= 25
   claim every y in [ticket_body.top + along, ticket_body.bottom - along] {
     is_on_ticket(ticket_body.left, y)
       and is_on_ticket(ticket_body.right, y)
-      and (if pull < 0 { is_through_paper(ticket_body.left + pull, y + drift) })
-      and (if pull > travel { is_through_paper(ticket_body.right + pull, y + drift) })
+      and (if pull < 0 { is_through_paper(ticket_body.left + pull, y + drift, card) })
+      and (if pull > travel { is_through_paper(ticket_body.right + pull, y + drift, card) })
   }
 }
 
