@@ -1,12 +1,6 @@
 # Notes
 
 ## Open questions
-- Is the broker's note meant to be hidden until the ticket is pulled? The spec says only that the
-  "exposed end" carries it, so it's on the end that always sticks out. What the loan was for stays
-  hidden until the pull.
-- Does it work in real card? Nobody has built one. The base is exactly as deep as the floor, with
-  nothing added for wrapping round the ticket, and only the two heel creases hold the customer up.
-  If the ticket binds or the customer sags, it needs a deeper base or a prop.
 - Should a long word in a name be broken across lines? Lines break only at spaces, so
   "Featherstonehaugh-Cholmondeley" is written 1.1 mm tall, where a short name gets 3.4. Breaking at
   hyphens would about double that, and would change the tickets of such names.
@@ -19,8 +13,10 @@
    travel and all the way between, even if I cut a little crooked.
 2. With the ticket pushed in, the shadow is all dark and the basket is empty. With it pulled, the
    hole is all floorboards and the basket shows what the loan bought.
-3. The ticket slides freely, stops at both ends, and can't fall out.
-4. Every tab meets its mate when I fold as the sheet says, and no glue touches the ticket.
+3. In card from 0.18 to 0.25 mm thick, the ticket slides freely, with half a millimeter to spare on
+   each side. It stops at both ends, and can't fall out.
+4. In that card, every tab meets its mate, with the floor flat, when I crease on the printed lines.
+   No glue touches the ticket.
 5. No cut frees anything but the shop, the ticket, the counter and the scrap from the basket. The
    customer stays on by both heels, and has no part too thin to cut.
 6. The same name and seed always give me the same shop.
@@ -36,6 +32,8 @@
 - A name runs the way that its first letter does, so a Hebrew or Arabic one reads from right to left.
 - The caption in the waste paper gives the seed, and then the name.
 - A tab is glued on its tinted side, unless its label or the directions say otherwise (A, B and C).
+- The broker's note is on the end of the ticket that always sticks out.
+- The customer stands on the heels alone, with no prop.
 - The empty basket has one loose button in it.
 - The name only helps to pick the customer. It says nothing about how they look.
 - A seed is any whole number that fits in 64 bits, with a sign.

@@ -8,20 +8,35 @@ the shadow goes, and the basket shows what the loan bought. Push it back to rede
     tmp/main "Ada Finch" 7 -o shop.svg                # the sheet, which is printed if there's no -o
     tmp/main "Ada Finch" 7 --preview -o folded.svg    # the finished model, before and after the pull
 
-Open shop.svg in a browser, and print it on one side of light card (160 to 200 gsm), A4 or US Letter.
-You'll need scissors, a craft knife and glue. The directions are on the sheet. The shop is 92 mm wide,
-96 deep and 64 tall, and the ticket travels 43 mm.
+Open shop.svg in a browser, and print it at full size on one side of card 0.18 to 0.25 mm thick (about
+160 to 200 gsm), A4 or US Letter. You'll need scissors, a craft knife and glue. The directions are on
+the sheet. The shop is 92 mm wide, 96 deep and 64 tall, and the ticket travels 43 mm.
+
+## How thickness is reckoned
+Every crease is taken to be a sharp right angle in the middle of the card's thickness, and glue to take
+no room. The lines are placed for 0.25 mm card:
+- The base goes down round the ticket on two creases 0.6 mm apart. That leaves 0.35 mm between the
+  floor and the base, which is the ticket's thickness and 0.1 mm more.
+- The base is 0.25 mm longer at the back, so that C comes up behind the wall.
+- A, B and D go 0.85 mm down before they turn under the base.
+- The creases at the sleeve's front and its two ends are 0.13 mm outside the floor, so that the card's
+  own thickness takes nothing from the ticket's room. The counter's end clears its top in the same way.
+- The counter stands one thickness off the floor and the wall, on its tabs, and its marks allow for that.
+
+Thinner card leaves A, B, C and D up to 0.07 mm of slack, and the sleeve a little looser.
 
 ## How sure it is
-**Proved,** in src/slide.stet, of the mechanism's measurements, with the card taken to have no
-thickness, and the ticket to stay square in its sleeve:
+**Proved,** in src/slide.stet, of the mechanism's measurements, in card from 0.18 to 0.25 mm thick,
+with the ticket taken to stay square in its sleeve:
 - There's ticket under all the floor that's set aside for the two holes, at both ends of its travel
   and everywhere between, even if it's 2 mm out of place.
 - At each end, each hole is over the right picture's part of the ticket and no other's, and the
   purchase's part is hidden while the ticket is pushed in. Both hold if the ticket is less than 2 mm
   out of place.
-- Nothing is in the ticket's way, with half a millimeter to spare on each side. It's stopped at both
-  ends, even if it has drifted to one side, and at least 25 mm always sticks out to pull it by.
+- Nothing is in the ticket's way, with half a millimeter to spare on each side, and more than its own
+  thickness between the floor and the base. It can't drift as far as 0.8 mm to one side. It's stopped
+  within 0.05 mm of both ends, even if it has drifted, and at least 25 mm always sticks out to pull it
+  by.
 
 Those proofs stop at the measurements. That the sheet is cut, folded and painted to them is only
 tested.
@@ -39,6 +54,8 @@ or a file, so they depend on the name and the seed alone.
   the sleeve. Each tab lands on the mark with its letter (C behind the back wall), glued on the side
   that the sheet says, and no glue goes where the ticket slides. The sleeve and the ticket have the
   measurements that the proofs use. All sheets share these folds and marks.
+- Folded in each thickness from 0.18 to 0.25 mm, with the floor flat, every tab reaches its mate and no
+  card is in the way of any other. The ticket is free all along its travel, and stopped at both ends.
 - For every purchase, the hole is all dark and then all floorboards, with the ticket up to 1.9 mm out
   of place. With it in place, the basket is empty and then shows all of that purchase's picture and
   its name.

@@ -135,7 +135,8 @@ test "the ticket meets card within 0.05 mm of both ends of its travel, and 0.8 m
       expect is_blocked(blocks, 92.05, F64(y), z, card)
     }
 
-    for x in 2..=90 {
+    // Tab C is the back of the sleeve, and this is the part of it that doesn't taper.
+    for x in 3..=89 {
       expect is_blocked(blocks, F64(x), 0.6 - 0.8, z, card)
       expect is_blocked(blocks, F64(x), 95.4 + 0.8, z, card)
     }

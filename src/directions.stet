@@ -5,13 +5,14 @@ import ./holes
 import ./lettering { centered, write }
 import ./net { Joint, Panel, Piece }
 import ./sketch { Frame, Vec, vec }
+import ./slide { thickest_card, thinnest_card }
 import ./svg
 
 const steps: List<Text> = [
-  "Print on light card, 160 to 200 gsm. Score every blue line, and the two at the customer's heels.",
+  "Print at full size, on card 0.{thinnest_card} to 0.{thickest_card} mm thick: about 160 to 200 gsm. Score every blue line, and the two at the customer's heels. Where two run close together, crease both: they make room for the ticket.",
   "With a knife, cut the red lines round the customer and between the legs. Never cut the heels. Cut out the middle of the basket.",
   "Cut out the shop, the ticket and the counter. Ease the customer's head up from behind.",
-  "Hold the ticket under the floor, face up, with the note sticking out between A and B. Fold this panel under it, not too tightly.",
+  "Hold the ticket under the floor, face up, with the note sticking out between A and B. Fold this panel under it, without squeezing it.",
   "Wrap A and B round the edge, and glue their blank sides to this panel. Keep all glue off the ticket.",
   "Raise the back wall. Fold C up, and glue it to the back of that wall.",
   "Swing the left wall forward. Fold D under the shop, and glue it to this panel.",
@@ -37,7 +38,7 @@ pub fn draw(piece: Piece) -> Html {
 fn letter(joint: Joint) -> Text { joint.name.upper_ascii() }
 
 fn tab_label(joint: Joint) -> Html {
-  area = joint.tab.area
+  area = joint.tab.flap()
   at = Frame.upright(Vec.center_of(area)).moved(0, -1.2)
   has_room = area.right - area.left > 3000
   advice = if joint.glue == :printed { "glue this side" } else { "glue the other side" }

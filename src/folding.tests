@@ -1,5 +1,6 @@
 // Rules 3, 4 and 5, on the finished sheet. These tests follow its key and fold along its lines, as
 // a person would. They know nothing of net.stet, so they don't share its idea of a fold.
+import ./geometry { Rect }
 import ./printout { Mark, Printout, is_inside, on_floor, on_ticket }
 import ./sheet
 import ./slide { Opening }
@@ -31,7 +32,6 @@ fn Printout.lines_for(self, meaning: Str) -> List<Stroke> {
 table Turn | meaning: Str      | degrees: F64 {
   toward   | "fold toward you" | 90
   away     | "fold away"       | -90
-  flat     | "fold away, flat" | -180
 }
 
 // The paper that a crease moves. Its edge runs from one end of the crease round to the other.
@@ -131,11 +131,12 @@ pub fn box(frame: Frame, left: F64, top: F64, right: F64, bottom: F64) -> Stroke
 const up = spot(0, 0, 1)
 const down = spot(0, 0, -1)
 const forward = spot(0, 1, 0)
+const backward = spot(0, -1, 0)
 const rightward = spot(1, 0, 0)
 
 pub fn printed(seed: Int = 7) -> Printout { Printout(sheet.draw(Story("Ada", seed))) }
 
-test "the key tells its four lines apart, and explains every cut and fold" {
+test "the key tells its three lines apart, and explains every cut and fold" {
   printout = printed()
   samples = (["cut"] + Turn.all.map(turn => turn.meaning)).map(words => printout.sample_for(words))
   for mark in samples + printout.layer("cuts") + printout.layer("folds") {
@@ -144,17 +145,17 @@ test "the key tells its four lines apart, and explains every cut and fold" {
   }
 
   // The directions call the cuts red and the folds blue.
-  expect samples.map(sample => sample.color) == ["#f0503c", "#3fa9d8", "#3fa9d8", "#3fa9d8"]
+  expect samples.map(sample => sample.color) == ["#f0503c", "#3fa9d8", "#3fa9d8"]
 
   // No picture is painted over them.
-  expect printout.marks.last_items(4).map(mark => mark.layer) == ["folds", "folds", "folds", "cuts"]
+  expect printout.marks.last_items(3).map(mark => mark.layer) == ["folds", "folds", "cuts"]
 }
 
 test "every printed crease runs right across a piece, but for the two at the heels" {
   printout = printed()
-  expect printout.flaps(in_floor).size == 7
+  expect printout.flaps(in_floor).size == 10
   expect printout.flaps(in_counter_front).size == 5
-  expect Turn.all.sum(turn => printout.lines_for(turn.meaning).size) == 7 + 5 + 2
+  expect Turn.all.sum(turn => printout.lines_for(turn.meaning).size) == 10 + 5 + 2
 }
 
 test "the printed folds raise both walls, with their pictures facing the room" {
@@ -163,26 +164,42 @@ test "the printed folds raise both walls, with their pictures facing the room" {
     == Extent { low: spot(0, 0, 0), high: spot(92, 96, 0), facing: up }
   expect printout.in_shop(box(on_floor, 0, -64, 92, 0))
     == Extent { low: spot(0, 0, 0), high: spot(92, 0, 64), facing: forward }
-  expect printout.in_shop(box(on_floor, -96, -64, 0, 0))
-    == Extent { low: spot(0, 0, 0), high: spot(0, 96, 64), facing: rightward }
+  expect printout.in_shop(box(on_floor, -96, -64, -0.13, 0))
+    == Extent { low: spot(-0.13, 0, 0), high: spot(-0.13, 95.87, 64), facing: rightward }
+}
+
+// Returns an area's extent in the model, given in the proofs' hundredths of a millimeter.
+fn in_proofs(low: (Int, Int, Int), high: (Int, Int, Int), facing: Spot) -> Extent {
+  [from, to] = [low, high].map(((x, y, z)) => spot(F64(x), F64(y), F64(z)) / 100)
+    else panic("expected two corners")
+  Extent { low: from, high: to, facing }
 }
 
 test "the printed folds make the sleeve that the ticket is proved to slide in" {
   printout = printed()
-  far_corner = Vec.of(slide.floor.corners()[2])
-  (width, depth) = (far_corner.x, far_corner.y)
-  stop = F64(slide.stop_width) / 100
-  expect printout.in_shop(box(on_floor, 0, depth, width, 2 * depth))
-    == Extent { low: spot(0, 0, 0), high: spot(width, depth, 0), facing: down }
+  Rect { left, top, right, bottom } = slide.sleeve
+  (width, depth, stop) = (slide.floor.right, slide.floor.bottom, slide.stop_width)
+  base = -slide.sleeve_height
+  expect printout.in_shop(box(on_floor, 0, 96.13, 92, 96.73))
+    == in_proofs((0, bottom, base), (width, bottom, 0), forward)
+  expect printout.in_shop(box(on_floor, 0, 96.73, 92, 193.11))
+    == in_proofs((0, top, base), (width, bottom, base), down)
+  expect printout.in_shop(printout.tab("C"))
+    == in_proofs((200, top, base), (9000, top, 540), backward)
+  expect printout.in_shop(box(on_floor, -94, 0, -2, 0.85))
+    == in_proofs((left, 187, -85), (left, 9387, 0), rightward)
 
-  // These are the only flaps that fold across the ticket's way out.
-  stops = printout.flaps(in_floor)
-    .filter(flap => flap.edge.all(at => at.x >= on_floor.origin.x + width))
-    .map(flap => printout.in_shop(flap.edge))
-  expect stops.sorted_by(extent => extent.low.y) == [
-    Extent { low: spot(width - 7, 0, 0), high: spot(width, stop, 0), facing: down },
-    Extent { low: spot(width - 7, depth - stop, 0), high: spot(width, depth, 0), facing: down },
-  ]
+  // These are the only flaps that fold across the ticket's way out: each stop, and its tab.
+  stops =
+    printout.flaps(in_floor).filter(flap => flap.edge.all(at => at.x >= on_floor.origin.x + 92))
+  expect stops.size == 4
+  for (letter, back) in [("A", 0), ("B", depth - stop)] {
+    y = F64(back) / 100
+    expect printout.in_shop(box(on_floor, 92.13, y, 92.98, y + 6))
+      == in_proofs((right, back, -85), (right, back + stop, 0), rightward)
+    expect printout.in_shop(printout.tab(letter))
+      == in_proofs((right - 600, back, -85), (right, back + stop, -85), down)
+  }
 }
 
 test "the printed ticket is the one in the proofs, at its true size and not mirrored" {
@@ -272,14 +289,16 @@ fn Printout.patches(self, letter: Str, role: Role) -> List<Stroke> {
     .filter(patch => flaps.any(flap => has_same_corners(flap.edge, patch)) == (role == :tab))
 }
 
-fn has_same_corners(a: [Vec], b: [Vec]) -> Bool { a.size == b.size and a.all(at => b.has(at)) }
+fn has_same_corners(a: [Vec], b: [Vec]) -> Bool {
+  a.size == b.size and a.all(at => b.any(other => other.exact() == at.exact()))
+}
 
 fn Printout.tab(self, letter: Str) -> Stroke {
   [tab] = @patches(letter, :tab) else panic("expected one tab with this letter")
   tab
 }
 
-fn Printout.directions(self) -> Text { @words_in(box(on_floor, 7, 96, 92, 192)) }
+fn Printout.directions(self) -> Text { @words_in(box(on_floor, 7, 96, 92, 193)) }
 
 // Returns the way that a tab's glue faces. It goes on the tint, unless the sheet says otherwise.
 fn Printout.glue_facing(self, letter: Str) -> Spot {
@@ -287,23 +306,38 @@ fn Printout.glue_facing(self, letter: Str) -> Spot {
   is_on_back = @words_in(tab).contains("glue the other side")
     or (letter is "A" | "B"
       and @directions().contains("A and B round the edge, and glue their blank"))
-  Model(self, 0).tab(letter).facing * if is_on_back { -1.0 } else { 1.0 }
+  Model(self, 0.25).tab(letter).facing * if is_on_back { -1.0 } else { 1.0 }
 }
 
+// Returns the part of its mate that a tab covers, from the thinnest card to the thickest. A tab
+// that wraps round the base starts just past the base's side.
+fn Printout.footprint(self, letter: Str, mate: Extent) -> Extent {
+  [thin, thick] =
+    [0.18, 0.25].map(card => Model(self, card).tab(letter)) else panic("expected two tabs")
+  low = spot(max(thin.low.x, 0), thin.low.y, thin.low.z)
+  high = spot(min(thick.high.x, 92), thick.high.y, thick.high.z)
+  if mate.facing == forward {
+    Extent { ..mate, low: Spot { ..low, y: mate.low.y }, high: Spot { ..high, y: mate.low.y } }
+  } else {
+    Extent { ..mate, low: Spot { ..low, z: mate.low.z }, high: Spot { ..high, z: mate.low.z } }
+  }
+}
+
+// card.tests checks that each tab is close enough to its mate to touch it.
 test "each lettered tab folds onto the mark with its letter, with its glue toward the mark" {
+  set_time_limit(120s)
   printout = printed()
   letter = each("A", "B", "D", "E", "F", "G")
-  model = Model(printout, 0)
-  (tab, landing) = (model.tab(letter), model.landing(letter))
-  expect (tab.low, tab.high) == (landing.low, landing.high)
+  landing = Model(printout, 0.25).landing(letter)
+  expect printout.footprint(letter, landing) == landing
   expect printout.glue_facing(letter) == landing.facing * -1
 }
 
 test "tab C, which has no mark, folds up behind the back wall, with its glue toward the wall" {
   printout = printed()
-  tab = Model(printout, 0).tab("C")
+  tab = Model(printout, 0.25).tab("C")
   expect printout.words_in(printout.tab("C")) == "C: glue the other side, behind the back wall"
-  expect (tab.low, tab.high) == (spot(2, 0, 0), spot(90, 0, 7))
+  expect (tab.low, tab.high) == (spot(2, -0.25, -0.6), spot(90, -0.25, 5.4))
   expect printout.glue_facing("C") == forward
 }
 
@@ -330,7 +364,7 @@ test "the sheet has no glue marks but those of the seven tabs" {
 // The ticket lies between the floor and the base, so the printed side of each is out of its reach.
 test "the printed directions send each tab to the right panel, and none to the ticket's side" {
   printout = printed()
-  (base, floor) = (box(on_floor, 0, 96, 92, 192), box(on_floor, 0, 0, 92, 96))
+  (base, floor) = (box(on_floor, 0, 97, 92, 193), box(on_floor, 0, 0, 92, 96))
   wall = box(on_floor, 0, -64, 92, 0)
   for (letter, panel, words) in [
     ("A", base, "Wrap A and B round the edge, and glue their blank sides to this panel."),
@@ -346,6 +380,12 @@ test "the printed directions send each tab to the right panel, and none to the t
 
   expect printout.directions().contains("Fold C up, and glue it to the back of that wall.")
   expect printout.directions().contains("Never cut the heels.")
+}
+
+test "the printed directions give the range of card, and say to crease both lines of a pair" {
+  directions = printed().directions()
+  expect directions.contains("on card 0.18 to 0.25 mm thick")
+  expect directions.contains("Where two run close together, crease both")
 }
 
 // C has to go down past the ticket and out behind the wall, and D under the ticket and the base.

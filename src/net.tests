@@ -1,9 +1,9 @@
 // There's just one net, so these tests try every case.
 
 // The lowest and highest corners of a rectangle of a panel, once it's folded.
-fn extent(panel: Panel, area: Rect) -> (Place, Place) {
-  a = panel.folded(Point { x: area.left, y: area.top })
-  b = panel.folded(Point { x: area.right, y: area.bottom })
+fn extent(panel: Panel, area: Rect, lift: Int = 0, card: Int = thickest_card) -> (Place, Place) {
+  a = panel.folded(Point { x: area.left, y: area.top }, lift, card)
+  b = panel.folded(Point { x: area.right, y: area.bottom }, lift, card)
   (
     Place { x: min(a.x, b.x), y: min(a.y, b.y), z: min(a.z, b.z) },
     Place { x: max(a.x, b.x), y: max(a.y, b.y), z: max(a.z, b.z) },
@@ -23,7 +23,19 @@ fn overlap(a: Rect, b: Rect) -> Bool {
 
 test "every tab lands exactly on its mark, with the glued sides facing each other" {
   joint = each(Joint.all)
-  expect extent(joint.tab, joint.tab.area) == extent(joint.mate, joint.landing)
+  lift = if joint.glue == :printed { 1 } else { -1 }
+  (thick_low, high) = extent(joint.tab, joint.tab.flap(), lift * thickest_card)
+  (thin_low, _) = extent(joint.tab, joint.tab.flap(), lift * thinnest_card, thinnest_card)
+
+  // The counter moves with the card's thickness, and a tab may start just past the edge of its
+  // mate.
+  low = if joint.tab.piece == :counter { thin_low } else { thick_low }
+  (start, end) = extent(joint.mate, joint.mate.area)
+  expect extent(joint.mate, joint.landing)
+    == (
+      Place { ..low, x: max(low.x, start.x), z: if joint == :c { start.z } else { low.z } },
+      Place { ..high, x: min(high.x, end.x) },
+    )
   expect joint.landing.corners().all(corner => joint.mate.area.has(corner))
 
   (x, y, z) = facing(joint.tab, joint.glue)
@@ -46,15 +58,17 @@ test "no glue goes inside the sleeve, or beside a hole" {
 }
 
 test "the folded panels close the sleeve that the ticket is proved to slide in" {
-  expect extent(:base, Panel.base.area) == extent(:floor, floor)
+  Rect { left, top, right, bottom } = sleeve
+  expect extent(:base, Panel.base.area)
+    == (Place { x: 0, y: top, z: -sleeve_height }, Place { x: 9200, y: bottom, z: -sleeve_height })
   expect facing(:base, :printed) == (0, 0, -1)
-  expect extent(:left_wall, Panel.left_wall.area)
-    == (Place { x: 0, y: 0, z: 0 }, Place { x: 0, y: 9600, z: 6400 })
+  expect extent(:left_wall, Panel.left_wall.flap())
+    == (Place { x: left, y: 0, z: 0 }, Place { x: left, y: 9587, z: 6400 })
 
-  expect extent(:back_stop, Panel.back_stop.area)
-    == (Place { x: 8500, y: 0, z: 0 }, Place { x: 9200, y: stop_width, z: 0 })
-  expect extent(:front_stop, Panel.front_stop.area)
-    == (Place { x: 8500, y: 9600 - stop_width, z: 0 }, Place { x: 9200, y: 9600, z: 0 })
+  expect extent(:back_spine, Panel.back_spine.flap())
+    == (Place { x: right, y: 0, z: -85 }, Place { x: right, y: stop_width, z: 0 })
+  expect extent(:front_spine, Panel.front_spine.flap())
+    == (Place { x: right, y: 9600 - stop_width, z: -85 }, Place { x: right, y: 9600, z: 0 })
 }
 
 test "the pictures face into the room" {
@@ -66,8 +80,8 @@ test "the pictures face into the room" {
 test "each panel is hinged to its parent, and overlaps no other panel" {
   panel = each(Panel.all)
   if hinge_of(panel) is some(hinge) {
+    for end in [panel.edge()[0], panel.edge()[5]] { expect hinge.parent.area.has(end) }
     for end in [panel.outline()[0], panel.outline()[3]] {
-      expect hinge.parent.area.has(end)
       expect panel.folded(end) == hinge.parent.folded(end)
     }
   }
@@ -90,5 +104,5 @@ fn twice_the_area(outline: [Point]) -> Int {
 test "a piece's outline encloses its panels and nothing more" {
   piece = each(Piece.all)
   panels = Panel.all.filter(panel => panel.piece == piece)
-  expect twice_the_area(piece.outline()) == panels.sum(panel => twice_the_area(panel.outline()))
+  expect twice_the_area(piece.outline()) == panels.sum(panel => twice_the_area(panel.edge()))
 }

@@ -30,7 +30,6 @@ const ticket_place = Frame { origin: vec(102.4, 82), x_axis: vec(0, 1), y_axis: 
 table dashes_for(fold: Fold) -> Str {
   :valley   => "1.2 1.2"
   :mountain => "2.6 1 0.1 1"
-  :wrap     => "0.1 0.8"
 }
 
 pub fn draw(story: Story) -> Text uses nothing {
@@ -57,7 +56,6 @@ fn pictures(story: Story) -> List<Html> {
 table meaning_of(fold: Fold) -> Str {
   :valley   => "fold toward you"
   :mountain => "fold away"
-  :wrap     => "fold away, flat"
 }
 
 // This goes in the waste paper beside the counter.

@@ -13,11 +13,18 @@ pub const stop_width = 6 * mm
 // The range of card that the sheet is made for.
 pub const thinnest_card = 18
 pub const thickest_card = 25
+pub const half_card = thickest_card.ceil_div(2)
 
-// Card is reckoned to bend about the middle of its thickness, so these measure to the middle of the
-// sleeve's four sides, and from the middle of the floor down to the middle of the base.
-pub const sleeve = floor
-pub const sleeve_height = 0
+// Card is reckoned to bend about the middle of its thickness, so this runs along the middle of the
+// sleeve's four sides. Three of them stand just clear of the floor, and the fourth is tab C, which
+// is behind the back wall.
+pub const sleeve = Rect { ..floor.grown(half_card), top: floor.top - thickest_card }
+
+// The gap above the ticket in the thickest card, so that it isn't gripped.
+const headroom = 10
+
+// This is from the middle of the floor, past the ticket, to the middle of the base.
+pub const sleeve_height = 2 * thickest_card + headroom
 
 // The gap on each side of the ticket, which lets it slide.
 const clearance = 60
@@ -119,15 +126,22 @@ pub proof fn ticket_is_not_pinched(card: Int) {
   claim card < sleeve_height - card
 }
 
-// It can't go past either end: its heel meets the wall, and 4 mm of each shoulder meets a stop,
-// even if it has drifted right over to one side.
+// The sleeve's sides keep it from drifting as far as 0.8 mm.
+pub proof fn ticket_stays_in_line(x: Int, card: Int) {
+  require 18 <= card <= 25
+  claim is_through_paper(x, ticket_body.top - 80, card)
+  claim is_through_paper(x, ticket_body.bottom + 80, card)
+}
+
+// It can't go as far as 0.05 mm past either end: its heel meets the wall, and 4 mm of each shoulder
+// meets a stop, even if it has drifted right over to one side.
 pub proof fn ticket_stops_at_both_ends(pull: Int, along: Int, drift: Int, card: Int) {
-  require 0 <= along <= 400, -clearance <= drift <= clearance, 18 <= card <= 25
+  require 0 <= along <= 420, -80 <= drift <= 80, 18 <= card <= 25
   claim every y in [ticket_body.top + along, ticket_body.bottom - along] {
     is_on_ticket(ticket_body.left, y)
       and is_on_ticket(ticket_body.right, y)
-      and (if pull < 0 { is_through_paper(ticket_body.left + pull, y + drift, card) })
-      and (if pull > travel { is_through_paper(ticket_body.right + pull, y + drift, card) })
+      and (if pull <= -5 { is_through_paper(ticket_body.left + pull, y + drift, card) })
+      and (if pull >= travel + 5 { is_through_paper(ticket_body.right + pull, y + drift, card) })
   }
 }
 
