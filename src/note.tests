@@ -1,7 +1,12 @@
 // Rule 8: what the broker's note says of the shelves or my hat is true of the shop that I fold.
+import ./customer { Hat }
+import ./preview
 import ./printout { Printout, on_floor, on_ticket }
 import ./sheet
-import ./story { Story }
+import ./story { Name, Story }
+import ./svg
+import ./ticket
+import ./walls
 
 // Returns the labels on each shelf of a printed back wall, from the top shelf down.
 fn shelves_on(printout: Printout) -> List<List<Text>> {
@@ -49,4 +54,59 @@ test "a bishop who was already on my shelf stays where he was, and so does every
     ["the mayor", "the midwife", "Widow Amis"],
     ["Miss Okoro", "the bride", "Dr Lindqvist"],
   ]
+}
+
+table worn_by(hat: Hat) -> Str {
+  :bowler or :top_hat or :flat_cap or :sou_wester or :bobble_hat => "hat"
+  :bun or :curls => "scarf"
+}
+
+// Returns the sentences of a note that aren't true of its shop. One about the shelves that this
+// doesn't know counts as untrue, so that a new note has to be given a meaning here.
+fn untruths(story: Story) -> List<Text> {
+  wall = Printout(svg.placed(on_floor, walls.back(story)).xml())
+  shelves = shelves_on(wall)
+  labels = shelves.flatten()
+  expect Set.of(labels).size == 12 and not labels.has("")
+  expect labels.filter(label => label.starts_with("for No.")) == ["for No. {story.ticket_number}"]
+
+  mine = shelves.first_where(shelf => shelf.has("for No. {story.ticket_number}"))
+    else panic("no place is kept")
+  story.note.split('.').map(sentence => "{sentence.trim()}").filter(sentence => {
+    not match sentence {
+      "Top shelf, out of the sun" => mine == shelves[0]
+      "Shares a shelf with a bishop's" => mine.has("the bishop")
+      else => if sentence.cut_text("in your ").1 is some(worn) {
+        worn == worn_by(story.customer.hat)
+      } else {
+        not sentence.contains("shel") and not sentence.words().has("hat")
+      }
+    }
+  })
+}
+
+test "the note is true of the shop, for a thousand seeds" {
+  set_time_limit(120s)
+  expect untruths(Story("Ada Finch", each(0..1000))) == []
+}
+
+// Returns the first of my shops, counting up from a seed, whose note has these words.
+fn shop_with(words: Str, name: Name, start: Int) -> Story {
+  var seed = start
+  while not Story(name, seed).note.contains(words) { seed = seed +% 1 }
+  Story(name, seed)
+}
+
+test "anyone's note about the shelves or their hat is true" (name: Name, start: Int) {
+  set_time_limit(120s)
+  for words in ["Top shelf", "bishop", "Waves at"] {
+    expect untruths(shop_with(words, name, start)) == []
+  }
+}
+
+test "the sheet and the preview have that same wall, and the same ticket" {
+  story = Story("Ada Finch", each(6, 7, 71, 72))
+  for picture in [sheet.draw(story), preview.draw(story)] {
+    expect picture.contains(walls.back(story).xml()) and picture.contains(ticket.draw(story).xml())
+  }
 }

@@ -7,6 +7,7 @@ import ./needs { Need }
 import ./portrait { Looks }
 import ./sheet
 import ./story { Story }
+import ./walls
 
 fn digest(text: Str) -> Text { codec.hex(sha256.sha256(text)[..8]) }
 
@@ -50,8 +51,13 @@ test "known names and seeds keep their stories" {
 
 // This is enough for every row of every table to come up.
 test "five hundred more keep theirs" {
-  stories = List.filled_by(500, n => "{Story("Customer {n}", n - 250)}")
-  expect digest(stories.join("\n")) == "9e2bddf873d95bc1"
+  stories = List.filled_by(500, n => {
+    story = Story("Customer {n}", n - 250)
+    who = (story.name, story.seed, story.customer, story.looks)
+    "{who} {(story.need, story.pence_lent, story.ticket_number, story.note, story.decor_seed)}"
+  })
+
+  expect digest(stories.join("\n")) == "8a08fbaa53193f7a"
 }
 
 fn pictures_for(seed: Int) -> (Need, Text) {
@@ -76,4 +82,11 @@ test pictures_for {
   15 => (:teapot, "8418ecc86cb8f31e")
   1  => (:tulips, "26aa81f841ab5ae0")
   28 => (:oranges, "da446b52a1c3c06d")
+}
+
+// The first twelve are on the top shelf, and the rest share with the bishop, all by chance.
+test "shops whose shelves agree with the note as they're dealt keep them" {
+  seeds = [35, 64, 85, 98, 137, 149, 227, 284, 300, 301, 302, 341, 18, 113, 250, 411]
+  expect digest(seeds.map(seed => walls.back(Story("Ada Finch", seed)).xml()).join(""))
+    == "8976e944674f753b"
 }
