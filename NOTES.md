@@ -4,9 +4,6 @@
 - Should a long word in a name be broken across lines? Lines break only at spaces, so
   "Featherstonehaugh-Cholmondeley" is written 1.1 mm tall, where a short name gets 3.4. Breaking at
   hyphens would about double that, and would change the tickets of such names.
-- Should the broker's note agree with the picture? It's picked on its own, so it may say "Top shelf"
-  when the free place is on the shelf below (Ada Finch, 7), or "your hat" to someone who has none.
-  Making them agree would change existing shops, against rule 6.
 
 ## What must always hold
 1. I never see past the ticket. It fills the whole silhouette, and the basket, at both ends of its
@@ -21,6 +18,7 @@
    customer stays on by both heels, and has no part too thin to cut.
 6. The same name and seed always give me the same shop.
 7. Whatever name I give is on the ticket, and can't spoil the sheet.
+8. What the note says of the shelves or my hat is true of the shop that I fold.
 
 ## Other rules
 - A name is refused, with exit code 2, if it's blank or invisible, has a control character, or isn't
@@ -33,6 +31,13 @@
 - The caption in the waste paper gives the seed, and then the name.
 - A tab is glued on its tinted side, unless its label or the directions say otherwise (A, B and C).
 - The broker's note is on the end of the ticket that always sticks out.
+- The shelves hold eleven different owners' shadows, and one place that's marked for the customer's.
+- If the note says "Top shelf", the marked place is there. If it was dealt lower, it trades with the
+  shadow above it.
+- If the note says "Shares a shelf with a bishop's", "the bishop" is on the marked place's shelf. If he
+  was dealt elsewhere, he trades with its neighbor. If he wasn't dealt, that neighbor takes his label.
+- The note says "your scarf", and not "your hat", to a customer with curls or a bun.
+- A note may keep the shadow somewhere else, such as by the stove, while its place waits.
 - The customer stands on the heels alone, with no prop.
 - The empty basket has one loose button in it.
 - The name only helps to pick the customer. It says nothing about how they look.

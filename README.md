@@ -69,8 +69,11 @@ or a file, so they depend on the name and the seed alone.
 neck or sliver (but for tips under 6 mm long, such as a hat's brim), and a shadow that's all dark and
 doesn't cover the line beside it.
 
-**Pinned,** in src/same_shop.tests: the stories of 502 names and seeds, and the pictures of twelve, one
-for each purchase. A change to any of them fails a test.
+**Tested on the drawn shelves,** for a thousand seeds and for generated names: what the note says of the
+shelves or the customer's hat is true, and there are eleven different owners and one marked place.
+
+**Pinned,** in src/same_shop.tests: the stories of 502 names and seeds, the pictures of twelve, one for
+each purchase, and the back walls of sixteen more. A change to any of them fails a test.
 
 **Tested on the built program:** an XML parser reads the sheet and the preview for awkward names. If
 Chromium is installed, it draws four sheets to check the ink under the holes, and one more to check

@@ -27,6 +27,7 @@ test "known names and seeds keep their stories" {
     pence_lent: 153,
     ticket_number: 8858,
     note: "Top shelf, out of the sun. Very small and quiet at noon.",
+    shelving: :top_shelf,
     decor_seed: 321554458800128401,
   }
 
@@ -45,6 +46,7 @@ test "known names and seeds keep their stories" {
     pence_lent: 30,
     ticket_number: 4164,
     note: "Will not stay folded. Waves at anyone in your hat.",
+    shelving: :anywhere,
     decor_seed: 1034639907847235594,
   }
 }
@@ -57,7 +59,7 @@ test "five hundred more keep theirs" {
     "{who} {(story.need, story.pence_lent, story.ticket_number, story.note, story.decor_seed)}"
   })
 
-  expect digest(stories.join("\n")) == "8a08fbaa53193f7a"
+  expect digest(stories.join("\n")) == "fc756ef921d1ab16"
 }
 
 fn pictures_for(seed: Int) -> (Need, Text) {
@@ -71,7 +73,7 @@ fn pictures_for(seed: Int) -> (Need, Text) {
 // If you redraw something on purpose, look at the new sheets before you take their digests.
 test pictures_for {
   4  => (:boots, "7c18cdeef8835721")
-  9  => (:fare, "c4080a072fa433c6")
+  9  => (:fare, "d11669ecd1092c6d")
   0  => (:fiddle, "df2f4b4f23623e84")
   22 => (:spectacles, "d6eefad0f94220a0")
   10 => (:cake, "2f460e86381478d2")

@@ -22,24 +22,68 @@ const owners: List<Text> = [
   "the bride", "no name", "Widow Amis", "a poet, again", "the ferryman", "Little Wen",
 ]
 
+const bishop = "the bishop"  // The broker's note may speak of this one.
+
 const rows = 4
 const columns = 3
 
-// The case is 46 mm wide and 52 tall, and the frame's origin is its bottom left corner.
-pub fn draw(at: Frame, ticket_number: Int, edit rng: random.Rng) -> Html {
-  var marks: List<Html> = [shape(at, "0,0 46,0 46,52 0,52 z", :gray, 0.28)]
+// What the broker's note says about the place that's kept for the customer.
+pub type Shelving = anywhere | top_shelf | with_bishop
+
+data Pledge { owner: Text, kind: Bundle, is_mirrored: Bool }
+
+// The places run from left to right, starting on the bottom shelf. The one that's kept is none.
+type Stock = List<Pledge?>
+
+fn deal(edit rng: random.Rng) -> Stock {
   free_place = rng.between(2 * columns, rows * columns - 1)  // It's high, where it can be seen.
-  var bundles = Bundle.all[..] + Bundle.all
+  var bundles = Bundle.all[..] + Bundle.all, stock = Stock()
   rng.shuffle(edit bundles)
   for place, owner in rng.sample(owners, rows * columns) {
+    if place == free_place {
+      stock.push(none)
+    } else {
+      stock.push(Pledge { owner, kind: bundles[place], is_mirrored: not rng.chance(0.5) })
+    }
+  }
+
+  stock
+}
+
+// Makes the note true, by changing two places at most. It changes none if the note is true already,
+// and uses no random numbers, since either would change somebody's shop.
+fn arrange(edit stock: Stock, shelving: Shelving) {
+  free_place = stock.find(none) else panic("no place is kept")
+  (column, row) = (free_place % columns, free_place / columns)
+  match shelving {
+    :anywhere => {}
+    :top_shelf => stock.swap(free_place, (rows - 1) * columns + column)
+    :with_bishop => {
+      beside = if column == 0 { free_place + 1 } else { free_place - 1 }
+      if stock.find_where(pledge => pledge?.owner == bishop) is some(place) {
+        if place / columns != row { stock.swap(place, beside) }
+      } else {
+        neighbor = stock[beside] else panic("two places are kept")
+        stock[beside] = Pledge { ..neighbor, owner: bishop }
+      }
+    }
+  }
+}
+
+// The case is 46 mm wide and 52 tall, and the frame's origin is its bottom left corner.
+pub fn draw(at: Frame, ticket_number: Int, shelving: Shelving, edit rng: random.Rng) -> Html {
+  var marks: List<Html> = [shape(at, "0,0 46,0 46,52 0,52 z", :gray, 0.28)]
+  var stock = deal(edit rng)
+  arrange(edit stock, shelving)
+  for place, held in stock {
     (column, row) = (F64(place % columns), F64(place / columns))
     spot = at.moved(8 + column * 15, 3.4 + row * 12.8)
     marks.push(shape(spot, "-7.5,0 7.5,0 7.5,-3.2 -7.5,-3.2 z", :brown, 0.1))
-    if place == free_place {
-      marks.push(label(spot, "for No. {ticket_number}", :yellow))
+    if held is some(pledge) {
+      marks.push(bundle(if pledge.is_mirrored { spot.mirrored() } else { spot }, pledge.kind))
+      marks.push(label(spot, pledge.owner, :white))
     } else {
-      marks.push(bundle(if rng.chance(0.5) { spot } else { spot.mirrored() }, bundles[place]))
-      marks.push(label(spot, owner, :white))
+      marks.push(label(spot, "for No. {ticket_number}", :yellow))
     }
   }
 
@@ -61,7 +105,7 @@ pub fn shadow(at: Frame, drawing: Str) -> Html {
 
 test "the shelves hold eleven owners' shadows, and keep one place for this ticket" (seed: Int) {
   var rng = random.new(seed)
-  picture = draw(Frame.upright(sketch.vec(0, 0)), 412, edit rng).into_text()
+  picture = draw(Frame.upright(sketch.vec(0, 0)), 412, each(Shelving.all), edit rng).into_text()
   expect picture.count("for No. 412") == 1
   expect owners.count(owner => picture.contains("aria-label='{owner}'")) == 11
 }

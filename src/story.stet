@@ -2,9 +2,10 @@
 import random
 import system
 import unicode
-import ./customer { Customer, pick }
+import ./customer { Customer, Hat, pick }
 import ./needs { Need }
 import ./portrait { Looks }
+import ./shelves { Shelving }
 
 pub type Name = Text where is_name(it), "must be one line of UTF-8 text, and not blank"
 
@@ -47,56 +48,64 @@ pub data Story {
   pence_lent: Int,
   ticket_number: Int,
   note: Text,
+  shelving: Shelving,
   decor_seed: Int,  // This is for whatever else varies in the shop, such as the floorboards.
 }
 
 // The broker's note says where the shadow is kept, and then how it's getting on.
-const lodgings: List<Text> = [
-  "Kept by the stove.",
-  "Folded in three, with lavender.",
-  "Top shelf, out of the sun.",
-  "Hung behind the door.",
-  "Sleeps under the cat.",
-  "Shares a shelf with a bishop's.",
-  "Aired on Tuesdays.",
-  "Kept near the window, by request.",
-  "Darned at the left heel, no charge.",
-  "Pressed in the big atlas.",
-  "Will not stay folded.",
-  "Has the drawer with the string.",
+const lodgings: List<(Text, Shelving)> = [
+  ("Kept by the stove.", :anywhere),
+  ("Folded in three, with lavender.", :anywhere),
+  ("Top shelf, out of the sun.", :top_shelf),
+  ("Hung behind the door.", :anywhere),
+  ("Sleeps under the cat.", :anywhere),
+  ("Shares a shelf with a bishop's.", :with_bishop),
+  ("Aired on Tuesdays.", :anywhere),
+  ("Kept near the window, by request.", :anywhere),
+  ("Darned at the left heel, no charge.", :anywhere),
+  ("Pressed in the big atlas.", :anywhere),
+  ("Will not stay folded.", :anywhere),
+  ("Has the drawer with the string.", :anywhere),
 ]
 
-const habits: List<Text> = [
-  "Misses you around four.",
-  "Gets up when the bell rings.",
-  "Grows long in the evenings.",
-  "Still does your walk.",
-  "Waves at anyone in your hat.",
-  "Very small and quiet at noon.",
-  "Afraid of the dark. Lamp left on.",
-  "Followed me home once.",
-  "Does rabbits for the others.",
-  "Asks if you are eating.",
-  "Points toward your street.",
-  "Says not to hurry. Does not mean it.",
-]
+fn habits(hat: Hat) -> List<Text> {
+  [
+    "Misses you around four.",
+    "Gets up when the bell rings.",
+    "Grows long in the evenings.",
+    "Still does your walk.",
+    "Waves at anyone in your {known_by(hat)}.",
+    "Very small and quiet at noon.",
+    "Afraid of the dark. Lamp left on.",
+    "Followed me home once.",
+    "Does rabbits for the others.",
+    "Asks if you are eating.",
+    "Points toward your street.",
+    "Says not to hurry. Does not mean it.",
+  ]
+}
+
+// Curls and a bun aren't hats, but everyone has a scarf.
+table known_by(hat: Hat) -> Str {
+  :bowler or :top_hat or :flat_cap or :sou_wester or :bobble_hat => "hat"
+  :bun or :curls => "scarf"
+}
 
 // This and the drawing use no port, so that nothing but the name and the seed can change a shop.
 pub fn Story.new(given_name: Name, seed: Int) -> Story uses nothing {
   name = unicode.words(unicode.nfc(given_name)).join(" ")
   var rng = random.stream(hash(name), seed)
+
+  // These are picked in a fixed order, since any other would give everyone a different shop.
   need = pick(edit rng, Need.all)
-  Story {
-    name,
-    seed,
-    customer: Customer.invent(edit rng),
-    looks: Looks.invent(edit rng),
-    need,
-    pence_lent: need.pence + 3 * rng.below(4),
-    ticket_number: rng.between(100, 9999),
-    note: "{pick(edit rng, lodgings)} {pick(edit rng, habits)}",
-    decor_seed: rng.below(1 << 60),
-  }
+  customer = Customer.invent(edit rng)
+  looks = Looks.invent(edit rng)
+  pence_lent = need.pence + 3 * rng.below(4)
+  ticket_number = rng.between(100, 9999)
+  (lodging, shelving) = pick(edit rng, lodgings)
+  note = "{lodging} {pick(edit rng, habits(customer.hat))}"
+  decor_seed = rng.below(1 << 60)
+  Story { name, seed, customer, looks, need, pence_lent, ticket_number, note, shelving, decor_seed }
 }
 
 // This is FNV-1a. Changing it would give everyone a different shop.

@@ -27,7 +27,7 @@ pub fn back(story: Story) -> Html {
     line(at, "3,54.2 ~46,53.4 89,54.2", :yellow),
     three_balls(at.moved(7.4, 59.4)),
     three_balls(at.moved(84.6, 59.4)),
-    shelves.draw(at.moved(43.5, 0.4), story.ticket_number, edit rng),
+    shelves.draw(at.moved(43.5, 0.4), story.ticket_number, story.shelving, edit rng),
     shape(at, "23,39 40.6,39.4 40.4,50.4 22.8,50 z", :gray, 0.1),
     paragraph(at.moved(31.7, 44.7), pick(edit rng, notices), 1.9, 15.4, 10, :white),
     broker(at.moved(14, 20)),
