@@ -1,4 +1,5 @@
 // How a name is broken into lines on the ticket, and how large that lets it be.
+import unicode
 import ./lettering
 import ./printout { Mark, Printout, is_inside, on_ticket }
 import ./raster { bounds }
@@ -7,7 +8,8 @@ import ./story { Name, Story }
 import ./svg
 import ./ticket
 
-const name_space = on_ticket.stroke("95,26.8 120,26.8 120,38.7 95,38.7")
+// The name's place on the ticket. Nothing else is in it.
+pub const name_space = on_ticket.stroke("95,26.8 120,26.8 120,38.7 95,38.7")
 
 // Returns the name's lines, from the top down.
 fn lines_of(name: Name) -> List<Mark> {
@@ -33,4 +35,114 @@ test written {
   "Mia Montgomery-Richardson"      => (["Mia Montgomery-", "Richardson"], "2.37")
   "Featherstonehaugh-Cholmondeley" => (["Featherstonehaugh-", "Cholmondeley"], "2.05")
   "Phoebe Waller-Bridge"           => (["Phoebe", "Waller-Bridge"], "2.94")
+}
+
+// Whether the lines are the whole name, in order. Each break has to take the place of a space, or
+// come after a hyphen that's between letters. An accent or a vowel sign is part of its letter.
+pub fn spells(lines: [Text], name: Str) -> Bool {
+  var rest = name
+  for i, line in lines {
+    rest = rest.strip_prefix(line) else return false
+    if i == lines.size - 1 { break }
+    if rest.strip_prefix(" ") is some(next) {
+      rest = next
+    } else {
+      before = (line.strip_suffix("-") else return false).char_list()
+        .last_where(c => not unicode.category(c).label.starts_with("M"))
+      sides = [before, rest.char_list().first()]
+      if not sides.all(side => side is some(c) and unicode.is_letter(c)) { return false }
+    }
+  }
+
+  rest == ""
+}
+
+table Part  | spelling: Str       | starts_with_letter: Bool | ends_with_letter: Bool {
+  short     | "Al"                | true                     | true
+  accented  | "Émilié"            | true                     | true
+  middling  | "Montgomery"        | true                     | true
+  long      | "Featherstonehaugh" | true                     | true
+  numbered  | "3rd"               | false                    | true
+  shortened | "Esq."              | true                     | false
+}
+
+table Join | mark: Str {
+  space    | " "
+  hyphen   | "-"
+  dash     | "--"
+}
+
+type MoreParts = List<(Join, Part)> where it.size <= 6
+
+// A letter that the chalk alphabet lacks puts any line with this part in the viewer's font.
+fn Part.text(self, is_in_font: Bool) -> Text {
+  letters = @spelling.char_list().map(c => "{c}")
+  if is_in_font { "{letters[0]}ł{letters[1..].join("")}" } else { letters.join("") }
+}
+
+// Returns every way to break a name into lines.
+fn layouts(first: Part, more: MoreParts, is_in_font: Bool, at_hyphens: Bool) -> List<List<Text>> {
+  var layouts: List<List<Text>> = [[first.text(is_in_font)]], previous = first
+  for (join, part) in more {
+    is_between_letters = previous.ends_with_letter and part.starts_with_letter
+    may_break = join == :space or (at_hyphens and join == :hyphen and is_between_letters)
+    layouts = layouts.flat_map(lines => {
+      (done, last) = (lines[..lines.size - 1], lines[lines.size - 1])
+      var ways: List<List<Text>> = [done + ["{last}{join.mark}{part.text(is_in_font)}"]]
+      if may_break {
+        ways.push(done + ["{last}{join.mark.trim()}", part.text(is_in_font)])
+      }
+
+      ways
+    })
+
+    previous = part
+  }
+
+  layouts
+}
+
+// The space is 23 mm by 10.4, and sizes go down from 3.4 mm in steps of 7%.
+fn largest_size(layouts: [List<Text>]) -> F64 {
+  var size: F64 = 3.4
+  while not layouts.any(lines => {
+    F64(lines.size) * 1.65 * size <= 10.4
+      and lines.all(line => lettering.width_of(line) * size <= 23)
+  }) {
+    size *= 0.93
+  }
+
+  size
+}
+
+test "a name is as large as any way of breaking it allows, and breaks at a hyphen only to gain" (
+  first: Part,
+  more: MoreParts,
+  is_in_font: Bool,
+) {
+  set_time_limit(120s)
+  at_spaces = layouts(first, more, is_in_font, false)
+  anywhere = layouts(first, more, is_in_font, true)
+  name = anywhere[0][0]
+  lines = lines_of(name)
+  words = lines.map(line => line.words)
+  expect anywhere.has(words) and spells(words, name)
+  expect lines.all(line => (line.kind == :font) == is_in_font)
+  expect lines.all(line => (size_of(line) / largest_size(anywhere) - 1).abs() < 0.01)
+  if largest_size(anywhere) == largest_size(at_spaces) {
+    plain = lettering.paragraph(Frame.upright(vec(0, 0)), name, 3.4, 23, 10.4, :yellow)
+    expect words == Printout(plain.xml()).marks.map(line => line.words)
+  }
+}
+
+fn words_of(name: Name) -> List<Text> { lines_of(name).map(line => line.words) }
+
+test words_of {
+  "Достоевская-Преображенская"            => ["Достоевская-", "Преображенская"]
+  "רוזנבלום-גולדשטיין"                    => ["רוזנבלום-", "גולדשטיין"]
+  "चतुर्वेदी-श्रीवास्तव"                       => ["चतुर्वेदी-", "श्रीवास्तव"]
+  "Featherstonehaugh-\u{301}Cholmondeley" => ["Featherstonehaugh-\u{301}Cholmondeley"]
+  "Featherstonehaugh\u{2011}Cholmondeley" => ["Featherstonehaugh\u{2011}Cholmondeley"]
+  "-Featherstonehaugh-"                   => ["-Featherstonehaugh-"]
+  "-"                                     => ["-"]
 }

@@ -1,4 +1,5 @@
 // Rule 7, on the finished sheet: whatever name I give is on the ticket, and can't spoil the sheet.
+import ./hyphens { name_space, spells }
 import ./needs
 import ./printout { Mark, Printout, is_inside, on_ticket }
 import ./sheet
@@ -10,7 +11,14 @@ fn exposed_words(printout: Printout) -> Text {
   printout.words_in(on_ticket.stroke("92,6.6 122,6.6 122,89.4 92,89.4"))
 }
 
-fn words_for(name: Str, story: Story) -> Text {
+// Returns what should be written there. The name's lines are checked here, since it may be broken
+// in more than one way.
+fn words_for(given_name: Str, story: Story, printout: Printout) -> Text {
+  lines = printout.marks
+    .filter(mark => mark.words != "" and mark.points().all(at => is_inside(at, name_space)))
+    .map(mark => mark.words)
+  expect spells(lines, given_name)
+  name = lines.join(" ")
   loan = "Lent {needs.money(story.pence_lent)}"
   "No. {story.ticket_number} the shadow of {name} {loan} {story.note} pull to pawn push to redeem"
 }
@@ -23,19 +31,21 @@ test "the printed ticket's end has my name and my note, and nothing about the pu
     "</text></g><g id='cuts'>",
     "Wolfeschlegelsteinhausenbergerdorff",
     "María del Rosario Cayetana Fitz-James Stuart y de Silva",
+    "Anne-Marie Cave-Browne-Cave - 3-D",
   )
   story = Story(name, name.size)
-  expect exposed_words(Printout(sheet.draw(story))) == words_for(name, story)
+  printout = Printout(sheet.draw(story))
+  expect exposed_words(printout) == words_for(name, story, printout)
 }
 
 test "any name is on the printed ticket" (name: Name, seed: Int) {
   set_time_limit(120s)
   story = Story(name, seed)
-  expect exposed_words(Printout(sheet.draw(story))) == words_for(story.name, story)
+  printout = Printout(sheet.draw(story))
+  expect exposed_words(printout) == words_for(story.name, story, printout)
 }
 
-// The name's place on the ticket, and the caption's in the waste paper. Nothing else is in them.
-const name_space = on_ticket.stroke("95,26.8 120,26.8 120,38.7 95,38.7")
+// The caption's place in the waste paper. Nothing else is in it.
 const caption_space = Frame { origin: vec(0, 0) }.stroke("8,216.3 100,216.3 100,222 8,222")
 
 // There's no telling how far a font's ink goes, so only a clip will do.
@@ -65,6 +75,9 @@ test "a tall, wide or long name leaves the rest of the sheet alone" {
       "Åsa Ångström Ǎjĩ jyg",
       "ĩĩĩĩĩĩĩĩĩĩĩĩĩĩĩĩĩĩĩĩĩĩÏ",
       "W".repeat(300),
+      "Åsa-Ångström-Ǎjĩ-jyg",
+      "Åg-".repeat(300),
+      "影-".repeat(300),
       "影 ".repeat(300),
       "\u{fdfd}",
     )

@@ -101,6 +101,7 @@ def word():
 
 
 names = [" ".join(word() for _ in range(1 + n % 12)) for n in range(120)]
+names += ["-".join(word() for _ in range(2 + n % 8)) for n in range(40)]
 spaces = lay_out(names)
 assert len(spaces) == 2 * len(names)
 for i, lines in enumerate(spaces):

@@ -18,3 +18,5 @@ grep -q 'not blank' error
 # A name has no limit, so try about the longest that a command line can carry.
 "$PROGRAM" "$(yes 'Zoë Finch' | head -n 10000 | tr '\n' ' ')" -9223372036854775808 > long.svg
 tail -n 1 long.svg | grep -q '</svg>'
+"$PROGRAM" "$(yes 'Zoë-Finch' | head -n 10000 | tr '\n' '-')" 7 > barreled.svg
+tail -n 1 barreled.svg | grep -q '</svg>'
