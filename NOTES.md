@@ -1,9 +1,7 @@
 # Notes
 
 ## Open questions
-- Should a long word in a name be broken across lines? Lines break only at spaces, so
-  "Featherstonehaugh-Cholmondeley" is written 1.1 mm tall, where a short name gets 3.4. Breaking at
-  hyphens would about double that, and would change the tickets of such names.
+None.
 
 ## What must always hold
 1. I never see past the ticket. It fills the whole silhouette, and the basket, at both ends of its
@@ -17,7 +15,8 @@
 5. No cut frees anything but the shop, the ticket, the counter and the scrap from the basket. The
    customer stays on by both heels, and has no part too thin to cut.
 6. The same name and seed always give me the same shop.
-7. Whatever name I give is on the ticket, and can't spoil the sheet.
+7. Whatever name I give is on the ticket, and can't spoil the sheet. However it's broken, all of it is
+   there, in order, and inside its space.
 8. What the note says of the shelves or my hat is true of the shop that I fold.
 
 ## Other rules
@@ -25,6 +24,9 @@
   UTF-8. A file that can't be saved gives exit code 1.
 - Extra spaces in a name, and how its accents are encoded, make no difference. Capitals do.
 - A name has no limit on its length. A long one is written smaller, until it fits.
+- A name breaks at spaces. If that makes it larger, it also breaks after a hyphen ("-") that has a
+  letter on each side, on the ticket and in the caption. An accent or a vowel sign counts as part of
+  its letter. No other dash breaks, and no other writing breaks at a hyphen.
 - A name with a character that the chalk alphabet lacks is set in the viewer's own font. Accents that
   pile up past the name's space are cut off there.
 - A name runs the way that its first letter does, so a Hebrew or Arabic one reads from right to left.

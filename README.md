@@ -72,12 +72,15 @@ doesn't cover the line beside it.
 **Tested on the drawn shelves,** for a thousand seeds and for generated names: what the note says of the
 shelves or the customer's hat is true, and there are eleven different owners and one marked place.
 
+**Tested on the drawn ticket,** for generated names in chalk and in a font: a name is as large as any
+way of breaking it at spaces and hyphens allows, and breaks at a hyphen only if that makes it larger.
+
 **Pinned,** in src/same_shop.tests: the stories of 502 names and seeds, the pictures of twelve, one for
 each purchase, and the back walls of sixteen more. A change to any of them fails a test.
 
 **Tested on the built program:** an XML parser reads the sheet and the preview for awkward names. If
 Chromium is installed, it draws four sheets to check the ink under the holes, and one more to check
-that a pile of accents stays in its space. It checks that 120 names in mixed scripts read in the right
+that a pile of accents stays in its space. It checks that 160 names in mixed scripts read in the right
 order, and that a character that leaves no ink is refused as a name. It also prints a sheet on one
 page.
 

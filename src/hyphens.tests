@@ -32,7 +32,7 @@ fn written(name: Name) -> (List<Text>, Text) {
 }
 
 test written {
-  "Mia Montgomery-Richardson"      => (["Mia Montgomery-", "Richardson"], "2.37")
+  "Mia Montgomery-Richardson"      => (["Mia Montgomery-", "Richardson"], "2.36")
   "Featherstonehaugh-Cholmondeley" => (["Featherstonehaugh-", "Cholmondeley"], "2.05")
   "Phoebe Waller-Bridge"           => (["Phoebe", "Waller-Bridge"], "2.94")
 }

@@ -43,8 +43,27 @@ fn handwritten(text: Str) -> Writing? {
   Writing { strokes, width: max(x - letter_gap, 0) }
 }
 
-// A word or a line, and its width at a size of 1.
-type Run { text: Text, width: F64 }
+// A word, a part of one or a line, and its width at a size of 1.
+type Run { text: Text, width: F64, follows_hyphen: Bool }
+
+// Cuts a word after each hyphen that has a letter on both sides. An accent or a vowel sign counts
+// as part of its letter.
+fn barrels_of(word: Str) -> List<Text> {
+  signs = unicode.graphemes(word).list()
+  var barrels: List<Text> = [""]
+  for i, sign in signs {
+    barrels[barrels.size - 1].add(sign)
+    if sign == "-" and is_letter(signs.get(i - 1)) and is_letter(signs.get(i + 1)) {
+      barrels.push("")
+    }
+  }
+
+  barrels
+}
+
+fn is_letter(sign: Str?) -> Bool {
+  sign is some(text) and unicode.is_letter(text.char_list()[0])
+}
 
 // These have SVG's names for left to right, and right to left.
 type Direction = ltr | rtl
@@ -62,34 +81,56 @@ fn direction_of(text: Str) -> Direction {
 
 // Text that has been measured, a word at a time. If any of it is outside the alphabet, it's all set
 // in a font, which is made to fit an estimate of its width.
-type Passage { words: List<Run>, gap: F64, is_handwritten: Bool, direction: Direction = :ltr }
+type Passage {
+  words: List<Run>,
+  gap: F64,
+  gap_after_hyphen: F64,
+  is_handwritten: Bool,
+  direction: Direction = :ltr,
+}
 
-fn measure(text: Str) -> Passage {
-  words = text.words().list()
+// With `at_hyphens`, each barrel of a double-barreled word is measured as a word of its own.
+fn measure(text: Str, at_hyphens: Bool = false) -> Passage {
+  var words = List<Run>()
+  for word in text.words() {
+    barrels: List<Text> = if at_hyphens { barrels_of(word) } else { [word] }
+    for i, barrel in barrels {
+      words.push(Run { text: barrel, width: 0, follows_hyphen: i > 0 })
+    }
+  }
+
   written = words.filter_map(word => {
-    Run { text: word, width: (try handwritten(word)).width / capital_height }
+    Run { ..word, width: (try handwritten(word.text)).width / capital_height }
   })
 
   if written.size == words.size {
     return Passage {
       words: written,
       gap: (letter_gap + word_gap) / capital_height,
+      gap_after_hyphen: letter_gap / capital_height,
       is_handwritten: true,
     }
   }
 
   estimated =
-    words.map(word => Run { text: word, width: F64(max(unicode.display_width(word), 1)) * 0.75 })
-  Passage { words: estimated, gap: 0.4, is_handwritten: false, direction: direction_of(text) }
+    words.map(word => Run { ..word, width: F64(max(unicode.display_width(word.text), 1)) * 0.75 })
+  Passage {
+    words: estimated,
+    gap: 0.4,
+    gap_after_hyphen: 0,
+    is_handwritten: false,
+    direction: direction_of(text),
+  }
 }
 
 // Breaks between words, so that a line is only too wide if one word is.
 fn Passage.lines(self, size: F64, width: F64) -> List<Run> {
   var lines = List<Run>()
   for word in @words {
-    if edit lines.last() is some(last) and (last.width + @gap + word.width) * size <= width {
-      last.text.add(" {word.text}")
-      last.width = last.width + @gap + word.width
+    (space, gap) = if word.follows_hyphen { ("", @gap_after_hyphen) } else { (" ", @gap) }
+    if edit lines.last() is some(last) and (last.width + gap + word.width) * size <= width {
+      last.text.add("{space}{word.text}")
+      last.width = last.width + gap + word.width
     } else {
       lines.push(word)
     }
@@ -159,21 +200,23 @@ pub fn paragraph(
   color: Chalk,
 ) -> Html {
   passage = measure(text)
-  size = passage.fit(largest, width, height)
-  lines = passage.lines(size, width)
+  passage.write_lines(frame, passage.fit(largest, width, height), width, color)
+}
+
+fn Passage.write_lines(self, frame: Frame, size: F64, width: F64, color: Chalk) -> Html {
+  lines = @lines(size, width)
   var marks = List<Html>()
   for row, line in lines {
     baseline = (F64(lines.size) / 2 - F64(row)) * line_spacing - 1.25
-    marks.push(
-      passage.write(frame.moved(-line.width * size / 2, baseline * size), line, size, color)
-    )
+    marks.push(@write(frame.moved(-line.width * size / 2, baseline * size), line, size, color))
   }
 
   "{marks}"
 }
 
-// Like `paragraph`, for text that someone else chose. A font can pile accents up without limit, so
-// any ink that strays from the space is cut off.
+// Like `paragraph`, for a name that someone else chose. It's broken at hyphens too, if that makes
+// it larger. A font can pile accents up without limit, so any ink that strays from the space is cut
+// off.
 pub fn fenced(
   id: Literal,
   frame: Frame,
@@ -183,8 +226,18 @@ pub fn fenced(
   height: F64,
   color: Chalk,
 ) -> Html {
+  var passage = measure(text), size = passage.fit(largest, width, height)
+  if text.has('-') {
+    hyphenated = measure(text, at_hyphens: true)
+    hyphenated_size = hyphenated.fit(largest, width, height)
+    if hyphenated_size > size {
+      passage = hyphenated
+      size = hyphenated_size
+    }
+  }
+
   fence = frame.scaled(width / 2 + overhang, height / 2 + overhang).strokes("-1,-1 1,-1 1,1 -1,1 z")
-  svg.clipped(id, fence, paragraph(frame, text, largest, width, height, color))
+  svg.clipped(id, fence, passage.write_lines(frame, size, width, color))
 }
 
 test "common names are handwritten, and others are set in a font" {
@@ -220,7 +273,8 @@ test "any text is fitted into its space, with no word lost" (text: Text) {
 }
 
 test "a line is as wide when it's written as its words were measured to be" {
-  [line] = measure("Zoë van der Berg").lines(1, 99) else panic("expected one line")
+  passage = measure("Zoë-Ann van der Berg", at_hyphens: each(false, true))
+  [line] = passage.lines(1, 99) else panic("expected one line")
   writing = handwritten(line.text) else panic("expected handwriting")
   expect (writing.width / capital_height - line.width).abs() < 0.001
 }
