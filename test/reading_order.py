@@ -60,7 +60,9 @@ def spaces_of(name):
     """Returns the name's two spaces, on the ticket and in the caption, as pictures of their own."""
     sheet = xml.fromstring(subprocess.check_output([os.environ["PROGRAM"], "--", name, "7"]))
     groups = [sheet.find(f".//{SVG}g[@clip-path='url(#{id})']") for id in ["name", "caption"]]
-    start = f"<svg data-name='{html.escape(name)}'>"
+
+    # Chromium rounds each run of text to a fraction of a pixel, so the names are magnified.
+    start = f"<svg viewBox='0 0 1 1' width='20' height='20' data-name='{html.escape(name)}'>"
     return [start + xml.tostring(group, "unicode") + "</svg>" for group in groups]
 
 
