@@ -38,8 +38,9 @@ with the ticket taken to stay square in its sleeve:
   within 0.05 mm of both ends, even if it has drifted, and at least 25 mm always sticks out to pull it
   by.
 
-Those proofs stop at the measurements. That the sheet is cut, folded and painted to them is only
-tested.
+Those proofs stop at the measurements, and take the sleeve's back and its closed end to run from corner
+to corner, where tabs C and D stop 2 mm short. That the sheet is cut, folded and painted to them is only
+tested, and so is that the ticket meets those tabs.
 
 **Proved,** in src/story.stet: a name that's accepted has only characters that an SVG file can hold.
 Which names are accepted, and how they're drawn, is only tested.
