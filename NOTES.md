@@ -14,10 +14,17 @@ None.
    No glue touches the ticket.
 5. No cut frees anything but the shop, the ticket, the counter and the scrap from the basket. The
    customer stays on by both heels, and has no part too thin to cut.
-6. The same name and seed always give me the same shop.
+6. The same name, seed and choices always give me the same shop.
 7. Whatever name I give is on the ticket, and can't spoil the sheet. However it's broken, all of it is
    there, in order, and inside its space.
-8. What the note says of the shelves or my hat is true of the shop that I fold.
+8. What the broker's note says of the shelves or my hat is true of the shop that I fold.
+9. I get just what I chose, and all that doesn't follow from it is as the name and the seed dealt it.
+   Choosing nothing, or what was dealt, gives me the dealt shop.
+10. My own words are on the ticket whole, in order, inside their space and at least 1.6 mm tall, or I'm
+    refused. They never spoil the sheet or show in either hole.
+11. Whatever I choose, the model still cuts, folds and slides, and the shadow comes and goes.
+12. Adding any of the last ten lines of `--story` to my command, as an option, draws the very same file.
+13. A refusal has exit code 2, prints nothing on standard output, and neither makes nor changes a file.
 
 ## Other rules
 - A name is refused, with exit code 2, if it's blank or invisible, has a control character, or isn't
@@ -46,3 +53,19 @@ None.
 - A seed is any whole number that fits in 64 bits, with a sign.
 - Pulling the ticket also brings the shadow itself out of the shop, with a line about why the money
   was needed.
+- A choice takes one of its words exactly, so "top_hat" and "Bun" are refused, with the option's name
+  and its words.
+- The last of a repeated option wins, and the earlier ones aren't checked.
+- A chosen purchase brings its picture, label, reason and price. The loan is that price, plus as many
+  pence as the dealt loan was over its own.
+- The broker's "your hat" or "your scarf" follows the chosen hat. The giver's words are never changed.
+- `--note` and `--why` follow a name's rules for what's refused, extra spaces, accents, the viewer's
+  font and direction. Each is in chalk or in the font by itself, and breaks only at spaces.
+- Each has the space and size of the writing that it replaces, and shrinks to fit. If it can't fit with
+  capitals 1.6 mm tall, it's refused, with the option's name and "too long".
+- `--note` and `--why` take the next argument as their text, even if it starts with a dash.
+- A giver's note that begins with exactly "Top shelf, out of the sun." or "Shares a shelf with a
+  bishop's.", extra spaces aside, arranges the shelves as if the broker had written it. Any other leaves
+  them as they'd be without it, even if they were arranged for the note that it replaces.
+- `--story` refuses whatever the sheet would, and is refused with `--preview`.
+- The chalk alphabet has A to Z, a to z, common accents, the digits and `. , : ' ’ - % ! ? & ( ) ; "`.
