@@ -70,6 +70,13 @@ pub table strokes_for(c: Char) -> Str? {
   '\'' or '’' => ".4,7.2 0,5.4"
   '-'         => "0,2.8 2.3,2.9"
   '%'         => "0,0 4.6,7 | @1,5.6,1,1.3 | @3.8,1.4,1,1.3"
+  '!'         => ".2,7.2 .2,2.2 | @.2,.2,.18"
+  '?'         => "0,5.9 ~.4,7.1 1.7,7.1 ~3.3,7.1 3.3,5.5 ~3.3,4.5 2.4,3.9 ~1.6,3.4 1.6,2.2 | @1.6,.2,.18"
+  '&'         => "5,0 1.6,4.3 ~.9,5.1 .9,5.8 ~.9,7 2.1,7 ~3.3,7 3.3,5.8 ~3.3,4.9 1.8,4 ~0,3 0,1.7 ~0,0 1.8,0 ~3.9,0 4.7,3.2"
+  '('         => "1.7,7.4 ~0,5.6 0,3 ~0,.4 1.7,-1.4"
+  ')'         => "0,7.4 ~1.7,5.6 1.7,3 ~1.7,.4 0,-1.4"
+  ';'         => ".6,.4 0,-1.2 | @.5,3.8,.18"
+  '"'         => ".4,7.2 0,5.4 | 1.8,7.2 1.4,5.4"
   else        => none
 }
 

@@ -33,7 +33,7 @@ test "a short name is written at least 3 mm tall" {
   expect high.x - low.x >= 3  // The ticket lies on its side.
 }
 
-const alphabet = "ABCDEFGHIJKLMNOPQRSTUVWXYZabcdefghijklmnopqrstuvwxyz0123456789.,:'-%"
+const alphabet = "ABCDEFGHIJKLMNOPQRSTUVWXYZabcdefghijklmnopqrstuvwxyz0123456789.,:'-%!?&();\""
 
 fn glyph(c: Char) -> List<Stroke> {
   Frame { origin: vec(0, 0) }.strokes(glyphs.strokes_for(c) else panic("not in the alphabet"))

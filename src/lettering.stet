@@ -246,6 +246,10 @@ test "common names are handwritten, and others are set in a font" {
   expect write(Frame.upright(vec(0, 0)), "<影>", 3).text().contains(">&lt;影&gt;</text>")
 }
 
+test "a greeting is handwritten" {
+  expect handwritten("Happy birthday, \"Gran\"! Seventy? (Love; Al & Zoë)") is not none
+}
+
 test direction_of {
   "Łucja"     => :ltr
   "影"        => :ltr

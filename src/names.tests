@@ -27,6 +27,7 @@ test "the printed ticket's end has my name and my note, and nothing about the pu
   name: Name = each(
     "Ada Finch",
     "Zoë O'Neill",
+    "Al & \"Bo\" (twins!?); &amp;",
     "影 <b>&amp; \"]]>",
     "</text></g><g id='cuts'>",
     "Wolfeschlegelsteinhausenbergerdorff",
