@@ -30,6 +30,9 @@ pub table Hat | profile: Str {
   curls       | "~7.4,40.4 5.7,42.6 ~6.6,45.6 3.6,45.4 ~2.6,48 0,46.6"
 }
 
+// Returns the hat's name as the command line spells it.
+pub fn Hat.word(self) -> Text { @name.replace("_", "-") }
+
 pub table Build | width: F64 | height: F64 {
   lanky         | 0.92       | 1
   middling      | 1          | 0.97

@@ -1,22 +1,67 @@
 import cli
 import io
+import ./customer { Build, Hat, Outfit }
+import ./needs { Need }
+import ./order { Order }
+import ./portrait { Coat, Feature, Skin, Trim }
 import ./preview
 import ./sheet
 import ./story { Name, Story }
 
 // Draws a sheet, as SVG, that folds into a tiny pawnshop for shadows.
 data Options {
-  name: Name,      // the customer's name
-  seed: Int,       // any whole number
-  preview: Bool,   // draw the folded model, before and after the pull, instead of the sheet
-  out: cli.File?,  // save to this file instead of printing
+  name: Name,     // the customer's name
+  seed: Int,      // any whole number
+  bought: Need?,  // what the loan bought
+  // the hat or hair (one of bowler, top-hat, flat-cap, sou-wester, bobble-hat, bun, curls)
+  hat: HatWord?,
+  build: Build?,    // the customer's build
+  outfit: Outfit?,  // what the customer wears
+  coat: Coat?,      // the outfit's color
+  scarf: Trim?,     // the color of the scarf and all the trim
+  skin: Skin?,      // the skin's color
+  face: Feature?,   // what's on the face
+  preview: Bool,    // draw the folded model, before and after the pull, instead of the sheet
+  out: cli.File?,   // save to this file instead of printing
 }
 
-Options is cli.Cli { name as "NAME", seed as "SEED", out as "-o --out FILE" }
+Options is cli.Cli {
+  name as "NAME",
+  seed as "SEED",
+  bought as "--bought WORD",
+  hat as "--hat WORD",
+  build as "--build WORD",
+  outfit as "--outfit WORD",
+  coat as "--coat WORD",
+  scarf as "--scarf WORD",
+  skin as "--skin WORD",
+  face as "--face WORD",
+  out as "-o --out FILE"
+}
+
+// If the option were a Hat, cli would take "top_hat" as well as "top-hat".
+type HatWord = Text
+  where hat_called(it) is not none,
+    "has to be one of bowler, top-hat, flat-cap, sou-wester, bobble-hat, bun, curls"
+
+fn hat_called(word: Str) -> Hat? { Hat.all.first_where(hat => hat.word() == word) }
+
+fn Options.order(self) -> Order {
+  Order {
+    bought: @bought,
+    hat: if @hat is some(word) { hat_called(word) } else { none },
+    build: @build,
+    outfit: @outfit,
+    coat: @coat,
+    scarf: @scarf,
+    skin: @skin,
+    face: @face,
+  }
+}
 
 fn main() -> u8 {
   options = cli.read<Options>("pawnshop") catch e { return cli.report(e) }
-  story = Story(options.name, options.seed)
+  story = options.order().fill(Story(options.name, options.seed))
   picture = if options.preview { preview.draw(story) } else { sheet.draw(story) }
   io.save_or_print(options.out?.path(), add => add(picture)) catch e {
     return io.report(1, "pawnshop: {e}")

@@ -1,5 +1,5 @@
 // These tests run the real main on a simulated machine.
-import server/scenarios { CommandResult, read_file, run_command }
+import server/scenarios { CommandResult, read_file, run_command, write_file }
 
 fn with_tool(scene: fn()) { scenarios.run(main, autostart: false, scene) }
 
@@ -47,5 +47,71 @@ test "no two parts of the sheet, or of the preview, have the same id" with scena
       ids = picture.split_text(" id='").list()[1..].map(rest => rest.cut('\'').0)
       expect ids.size > 5 and ids.all(id => ids.count(other => other == id) == 1)
     }
+  })
+}
+
+// These are the owner's lists.
+const choices: List<(Text, Text)> = [
+  (
+    "bought",
+    "boots, fare, fiddle, spectacles, cake, canary, ring, medicine, telescope, teapot, tulips, oranges",
+  ),
+  ("hat", "bowler, top-hat, flat-cap, sou-wester, bobble-hat, bun, curls"),
+  ("build", "lanky, middling, stout"),
+  ("outfit", "overcoat, skirt, jacket"),
+  ("coat", "blue, green, violet, rose"),
+  ("scarf", "yellow, orange, white"),
+  ("skin", "peach, brown"),
+  ("face", "plain, spectacles, moustache, freckles"),
+]
+
+// Returns why a command line is refused, having checked that it prints and saves nothing.
+fn refusal_of(arguments: Str) -> Text {
+  write_file("old.svg", "as it was")
+  refused = run_command(arguments)
+  expect refused.exit_code == 2 and refused.stdout == ""
+  for file in ["old.svg", "new.svg"] { expect run_command("{arguments} -o {file}") == refused }
+  expect read_file("old.svg") == "as it was" and read_file("new.svg") is none
+  refused.stderr
+}
+
+test "the help lists every option's words, and so does the refusal of any other" with scenarios {
+  with_tool(() => {
+    help = run_command("--help").stdout
+    for (option, words) in choices {
+      expect help.lines().any(line => line.contains("--{option} ") and line.contains("of {words})"))
+      first = words.cut(',').0
+      for word in ["pony", "", "0", "top_hat", "{first} ", first.upper_ascii(), "{first[..3]}"] {
+        refusal = refusal_of("'Ada Finch' 7 --{option} '{word}'")
+        expect refusal.contains("--{option}") and refusal.contains("of {words} (")
+      }
+    }
+  })
+}
+
+test "the last of a repeated option wins, wherever the options stand" with scenarios {
+  with_tool(() => {
+    story = Order { hat: :top_hat, coat: :rose }.fill(Story("Ada", 7))
+    arguments = "--coat blue --hat pony Ada --coat rose 7 --hat top-hat"
+    expect run_command(arguments) == CommandResult { stdout: sheet.draw(story) }
+    expect run_command("--preview {arguments}") == CommandResult { stdout: preview.draw(story) }
+  })
+}
+
+test "a gift has what was chosen, and the rest as it was dealt" with scenarios {
+  dealt = Story("Ada Finch", 7)
+  gift = Story {
+    ..dealt,
+    customer: customer.Customer { ..dealt.customer, build: :stout, outfit: :skirt, hat: :bun },
+    looks: portrait.Looks { coat: :violet, trim: :white, skin: :peach, feature: :spectacles },
+    need: :cake,
+    pence_lent: 27,
+  }
+
+  with_tool(() => {
+    arguments = "'Ada Finch' 7 --bought cake --hat bun --build stout --outfit skirt"
+      + " --coat violet --scarf white --skin peach"
+    expect run_command("{arguments} -o gift.svg") == CommandResult {}
+    expect read_file("gift.svg") == sheet.draw(gift)
   })
 }

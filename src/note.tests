@@ -1,5 +1,6 @@
 // Rule 8: what the broker's note says of the shelves or my hat is true of the shop that I fold.
 import ./customer { Hat }
+import ./order { Order }
 import ./preview
 import ./printout { Printout, on_floor, on_ticket }
 import ./sheet
@@ -102,6 +103,11 @@ test "anyone's note about the shelves or their hat is true" (name: Name, start: 
   for words in ["Top shelf", "bishop", "Waves at"] {
     expect untruths(shop_with(words, name, start)) == []
   }
+}
+
+test "the note is true of any hat that I choose" (name: Name, start: Int, hat: Hat) {
+  set_time_limit(120s)
+  expect untruths(Order { hat }.fill(shop_with("Waves at", name, start))) == []
 }
 
 test "the sheet and the preview have that same wall, and the same ticket" {

@@ -74,7 +74,7 @@ fn habits(hat: Hat) -> List<Text> {
     "Gets up when the bell rings.",
     "Grows long in the evenings.",
     "Still does your walk.",
-    "Waves at anyone in your {known_by(hat)}.",
+    waving_at(hat),
     "Very small and quiet at noon.",
     "Afraid of the dark. Lamp left on.",
     "Followed me home once.",
@@ -85,13 +85,15 @@ fn habits(hat: Hat) -> List<Text> {
   ]
 }
 
+fn waving_at(hat: Hat) -> Text { "Waves at anyone in your {known_by(hat)}." }
+
 // Curls and a bun aren't hats, but everyone has a scarf.
 table known_by(hat: Hat) -> Str {
   :bowler or :top_hat or :flat_cap or :sou_wester or :bobble_hat => "hat"
   :bun or :curls => "scarf"
 }
 
-// This and the drawing use no port, so that nothing but the name and the seed can change a shop.
+// This and the drawing use no port, so that nothing but the command line can change a shop.
 pub fn Story.new(given_name: Name, seed: Int) -> Story uses nothing {
   name = unicode.words(unicode.nfc(given_name)).join(" ")
   var rng = random.stream(hash(name), seed)
@@ -106,6 +108,12 @@ pub fn Story.new(given_name: Name, seed: Int) -> Story uses nothing {
   note = "{lodging} {pick(edit rng, habits(customer.hat))}"
   decor_seed = rng.below(1 << 60)
   Story { name, seed, customer, looks, need, pence_lent, ticket_number, note, shelving, decor_seed }
+}
+
+// Returns the note that the broker would have written, had the customer worn this hat.
+pub fn Story.note_for(self, hat: Hat) -> Text {
+  lodging = @note.strip_suffix(waving_at(@customer.hat)) else return @note
+  lodging + waving_at(hat)
 }
 
 // This is FNV-1a. Changing it would give everyone a different shop.
