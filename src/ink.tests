@@ -2,6 +2,7 @@
 import ./customer { Customer, every_customer }
 import ./holes
 import ./needs { Need }
+import ./order { Order }
 import ./printout { Printout, is_inside, on_floor, on_ticket }
 import ./raster { Raster, bounds }
 import ./sheet
@@ -60,7 +61,7 @@ fn is_all_floorboards(dots: [F64]) -> Bool {
 }
 
 fn printed(need: Need) -> Printout {
-  Printout(sheet.draw(Story { ..Story("Ada", Int(need)), need }))
+  Printout(sheet.draw(Order { bought: need }.fill(Story("Ada", Int(need)))))
 }
 
 test "for every purchase, the shadow is all dark until the pull, and then all floorboards" {
@@ -131,7 +132,7 @@ test "every customer's shadow is all dark" {
 test "no customer's shadow covers the line about why the money was needed" {
   set_time_limit(120s)
   writing = Need.all.flat_map(need => {
-    lines = darkness_for(Story { ..Story("Ada", 1), need }).marks
+    lines = darkness_for(Order { bought: need }.fill(Story("Ada", 1))).marks
       .filter(mark => mark.words != "" and need.reason.contains(mark.words))
     expect lines.map(line => line.words).join(" ") == need.reason
     lines.flat_map(line => line.points())

@@ -13,6 +13,12 @@ const slant: F64 = 0.1
 const line_spacing: F64 = 1.65
 const overhang: F64 = 0.6  // An ordinary accent may go this many millimeters outside its space.
 
+// A font's size is given in tenths of the writing's. The capitals of the common sans-serif fonts
+// are 0.715 of that or more, so at the usual size they may be 7% short of chalk's, and at the full
+// size they aren't.
+const usual_font_size = 13
+const full_font_size = 14
+
 // A line of writing, at the alphabet's own size.
 type Writing { strokes: List<Stroke>, width: F64 }
 
@@ -87,6 +93,7 @@ type Passage {
   gap_after_hyphen: F64,
   is_handwritten: Bool,
   direction: Direction = :ltr,
+  font_size: Int = usual_font_size,
 }
 
 // With `at_hyphens`, each barrel of a double-barreled word is measured as a word of its own.
@@ -139,18 +146,16 @@ fn Passage.lines(self, size: F64, width: F64) -> List<Run> {
   lines
 }
 
+fn Passage.fits(self, size: F64, width: F64, height: F64) -> Bool {
+  lines = @lines(size, width)
+  F64(lines.size) * size * line_spacing <= height and lines.all(line => line.width * size <= width)
+}
+
 // Returns a size at which the text fits a space.
 fn Passage.fit(self, largest: F64, width: F64, height: F64) -> F64 {
   var size = largest
-  loop {
-    lines = @lines(size, width)
-    if F64(lines.size) * size * line_spacing <= height
-        and lines.all(line => line.width * size <= width) {
-      return size
-    }
-
-    size *= 0.93
-  }
+  while not @fits(size, width, height) { size *= 0.93 }
+  size
 }
 
 fn Passage.write(self, frame: Frame, line: Run, size: F64, color: Chalk) -> Html {
@@ -168,7 +173,7 @@ fn Passage.write(self, frame: Frame, line: Run, size: F64, color: Chalk) -> Html
 fn Passage.typeset(self, frame: Frame, line: Run, size: F64, color: Chalk) -> Html {
   length = line.width * 10
   svg.placed(frame.scaled(size / 10, -size / 10), """
-    <text aria-label='{line.text}' x='{(length / 2).to_fixed(2)}' text-anchor='middle' direction='{@direction.name}' font-family='sans-serif' font-size='13' fill='{color.color}' textLength='{length.to_fixed(2)}' lengthAdjust='spacingAndGlyphs'>{line.text}</text>
+    <text aria-label='{line.text}' x='{(length / 2).to_fixed(2)}' text-anchor='middle' direction='{@direction.name}' font-family='sans-serif' font-size='{@font_size}' fill='{color.color}' textLength='{length.to_fixed(2)}' lengthAdjust='spacingAndGlyphs'>{line.text}</text>
     """)
 }
 
@@ -236,8 +241,33 @@ pub fn fenced(
     }
   }
 
-  fence = frame.scaled(width / 2 + overhang, height / 2 + overhang).strokes("-1,-1 1,-1 1,1 -1,1 z")
-  svg.clipped(id, fence, passage.write_lines(frame, size, width, color))
+  svg.clipped(id, fence(frame, width, height), passage.write_lines(frame, size, width, color))
+}
+
+fn fence(frame: Frame, width: F64, height: F64) -> List<Stroke> {
+  frame.scaled(width / 2 + overhang, height / 2 + overhang).strokes("-1,-1 1,-1 1,1 -1,1 z")
+}
+
+// A place for writing that has to stay large enough to read.
+pub data Space { width: F64, height: F64, largest: F64, smallest: F64 }
+
+pub fn Space.holds(self, text: Str) -> Bool { measure(text).fits(@smallest, @width, @height) }
+
+// Like `paragraph`, for text that someone else may have chosen. Only a font's ink can stray, so
+// chalk has no fence.
+pub fn Space.write(self, id: Literal, frame: Frame, text: Str, color: Chalk) -> Html {
+  require @holds(text)
+
+  var passage = measure(text)
+
+  // The sizes that are tried may step past the smallest, which is known to fit.
+  size = max(passage.fit(@largest, @width, @height), @smallest)
+  if size * F64(usual_font_size) < @smallest * F64(full_font_size) {
+    passage.font_size = full_font_size
+  }
+
+  lines = passage.write_lines(frame, size, @width, color)
+  if passage.is_handwritten { lines } else { svg.clipped(id, fence(frame, @width, @height), lines) }
 }
 
 test "common names are handwritten, and others are set in a font" {

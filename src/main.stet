@@ -15,14 +15,16 @@ data Options {
   bought: Need?,  // what the loan bought
   // the hat or hair (one of bowler, top-hat, flat-cap, sou-wester, bobble-hat, bun, curls)
   hat: HatWord?,
-  build: Build?,    // the customer's build
-  outfit: Outfit?,  // what the customer wears
-  coat: Coat?,      // the outfit's color
-  scarf: Trim?,     // the color of the scarf and all the trim
-  skin: Skin?,      // the skin's color
-  face: Feature?,   // what's on the face
-  preview: Bool,    // draw the folded model, before and after the pull, instead of the sheet
-  out: cli.File?,   // save to this file instead of printing
+  build: Build?,       // the customer's build
+  outfit: Outfit?,     // what the customer wears
+  coat: Coat?,         // the outfit's color
+  scarf: Trim?,        // the color of the scarf and all the trim
+  skin: Skin?,         // the skin's color
+  face: Feature?,      // what's on the face
+  note: cli.AnyText?,  // your own words, in place of the broker's note
+  why: cli.AnyText?,   // your own words, in place of the reason beside the shadow
+  preview: Bool,       // draw the folded model, before and after the pull, instead of the sheet
+  out: cli.File?,      // save to this file instead of printing
 }
 
 Options is cli.Cli {
@@ -36,6 +38,8 @@ Options is cli.Cli {
   scarf as "--scarf WORD",
   skin as "--skin WORD",
   face as "--face WORD",
+  note as "--note TEXT",
+  why as "--why TEXT",
   out as "-o --out FILE"
 }
 
@@ -56,12 +60,17 @@ fn Options.order(self) -> Order {
     scarf: @scarf,
     skin: @skin,
     face: @face,
+    note: @note?.text(),
+    why: @why?.text(),
   }
 }
 
 fn main() -> u8 {
   options = cli.read<Options>("pawnshop") catch e { return cli.report(e) }
-  story = options.order().fill(Story(options.name, options.seed))
+  story = options.order().fill(Story(options.name, options.seed)) catch e {
+    return cli.report(cli.invalid("pawnshop", "--{e.option}: {e.fault.message}"))
+  }
+
   picture = if options.preview { preview.draw(story) } else { sheet.draw(story) }
   io.save_or_print(options.out?.path(), add => add(picture)) catch e {
     return io.report(1, "pawnshop: {e}")

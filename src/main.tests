@@ -42,7 +42,12 @@ test "a file that can't be saved is reported" with scenarios {
 
 test "no two parts of the sheet, or of the preview, have the same id" with scenarios {
   with_tool(() => {
-    for arguments in ["Ada 7", "Ada 7 --preview"] {
+    for arguments in [
+      "Ada 7",
+      "Ada 7 --preview",
+      "Ada 7 --note ø --why ø",
+      "Ada 7 --note ø --why ø --preview",
+    ] {
       picture = run_command(arguments).stdout
       ids = picture.split_text(" id='").list()[1..].map(rest => rest.cut('\'').0)
       expect ids.size > 5 and ids.all(id => ids.count(other => other == id) == 1)
@@ -105,13 +110,40 @@ test "a gift has what was chosen, and the rest as it was dealt" with scenarios {
     customer: customer.Customer { ..dealt.customer, build: :stout, outfit: :skirt, hat: :bun },
     looks: portrait.Looks { coat: :violet, trim: :white, skin: :peach, feature: :spectacles },
     need: :cake,
+    reason: "You are only seventy once.",
     pence_lent: 27,
+    note: "Happy birthday, Gran! It saved you a slice.",
   }
 
   with_tool(() => {
     arguments = "'Ada Finch' 7 --bought cake --hat bun --build stout --outfit skirt"
       + " --coat violet --scarf white --skin peach"
+      + " --note 'Happy birthday, Gran! It saved you a slice.' --why 'You are only seventy once.'"
     expect run_command("{arguments} -o gift.svg") == CommandResult {}
     expect read_file("gift.svg") == sheet.draw(gift)
+  })
+}
+
+test "words that a name couldn't have, or that are too long, are refused" with scenarios {
+  long = "She had wanted one ever since the summer that the fair came to town, and nobody had ever thought to ask her about it."
+  with_tool(() => {
+    expect refusal_of("'Ada Finch' 7 --why '{long}'").contains("--why: too long")
+    for option in ["--note", "--why"] {
+      for text in ["{long} {long} {long}", "m".repeat(20), "影".repeat(10)] {
+        expect refusal_of("Ada 7 {option} '{text}'").contains("{option}: too long")
+      }
+
+      for text in ["", " ", "\u{200b}", "A\u{7}", "Dear\tGran", "Dear\u{2028}Gran"] {
+        expect refusal_of("Ada 7 {option} '{text}'").contains("{option}: must be one line")
+      }
+    }
+  })
+}
+
+test "my words may start with a dash, and only the last that I give count" with scenarios {
+  with_tool(() => {
+    story = Order { note: "--love, Al", why: "-x-" }.fill(Story("Ada", 7))
+    expect run_command("Ada 7 --why {"m".repeat(20)} --note '' --note '--love, Al' --why -x-")
+      == CommandResult { stdout: sheet.draw(story) }
   })
 }

@@ -110,6 +110,24 @@ test "the note is true of any hat that I choose" (name: Name, start: Int, hat: H
   expect untruths(Order { hat }.fill(shop_with("Waves at", name, start))) == []
 }
 
+test "my own note can bring the bishop to a shop that lacks him" {
+  note = "Shares a shelf with a bishop's. Hums all night."
+  shelves = shelves_on(Printout(sheet.draw(Order { note }.fill(Story("Ada Finch", 7)))))
+  expect not shelves_on(printed(7)).flatten().has("the bishop")
+  expect shelves.any(shelf => shelf.has("for No. 8858") and shelf.has("the bishop"))
+  expect Set.of(shelves.flatten()).size == 12
+}
+
+test "my own note is true, if it begins as the broker's do about the shelves" (
+  name: Name,
+  seed: Int,
+) {
+  set_time_limit(120s)
+  for note in ["Top shelf, out of the sun. Hums.", "Shares a shelf with a bishop's. Hums."] {
+    expect untruths(Order { note }.fill(Story(name, seed))) == []
+  }
+}
+
 test "the sheet and the preview have that same wall, and the same ticket" {
   story = Story("Ada Finch", each(6, 7, 71, 72))
   for picture in [sheet.draw(story), preview.draw(story)] {

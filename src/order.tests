@@ -33,7 +33,38 @@ test "choosing nothing, or what was dealt, gives the dealt shop" (name: Name, se
     scarf: dealt.looks.trim,
     skin: dealt.looks.skin,
     face: dealt.looks.feature,
+    note: dealt.note,
+    why: dealt.reason,
   }
 
   expect Order {}.fill(dealt) == dealt and same.fill(dealt) == dealt
+}
+
+test "my words lose their extra spaces, and aren't changed to suit the hat or the purchase" {
+  order = Order {
+    bought: :ring,
+    hat: :bun,
+    note: " Waves at  anyone in your hat.",
+    why: "Zoe\u{308}\u{a0} asked. ",
+  }
+
+  story = order.fill(Story("Ada Finch", 10))
+  expect story.note == "Waves at anyone in your hat." and story.reason == "Zoë asked."
+}
+
+fn shelving_with(seed: Int, note: Text) -> Text {
+  Order { note }.fill(Story("Ada Finch", seed)).shelving.name
+}
+
+// The broker puts seed 7 on the top shelf, 72 with the bishop, and 10 anywhere.
+test shelving_with {
+  10, "Top shelf, out of the sun."           => "top_shelf"
+  72, "  Top shelf,  out of the sun. Hums."  => "top_shelf"
+  7, "Shares a shelf with a bishop's. Hums." => "with_bishop"
+  7, "Happy birthday!"                       => "top_shelf"
+  72, "Kept by the stove. Hums."             => "with_bishop"
+  10, "Top shelf, out of the sun"            => "anywhere"
+  10, "top shelf, out of the sun."           => "anywhere"
+  10, "Hums. Top shelf, out of the sun."     => "anywhere"
+  10, "Shares a shelf with a bishop’s."      => "anywhere"
 }

@@ -24,6 +24,7 @@ test "known names and seeds keep their stories" {
     },
     looks: Looks { coat: :green, trim: :orange, skin: :brown, feature: :spectacles },
     need: :telescope,
+    reason: "The comet will not wait.",
     pence_lent: 153,
     ticket_number: 8858,
     note: "Top shelf, out of the sun. Very small and quiet at noon.",
@@ -43,6 +44,7 @@ test "known names and seeds keep their stories" {
     },
     looks: Looks { coat: :green, trim: :white, skin: :brown, feature: :plain },
     need: :teapot,
+    reason: "Someone said they might call.",
     pence_lent: 30,
     ticket_number: 4164,
     note: "Will not stay folded. Waves at anyone in your hat.",

@@ -9,7 +9,7 @@ import ./shelves { Shelving }
 
 pub type Name = Text where is_name(it), "must be one line of UTF-8 text, and not blank"
 
-fn is_name(text: Str) -> Bool {
+pub fn is_name(text: Str) -> Bool {
   // Any other character would be lost from the ticket, or would spoil the file.
   claim if result {
     every c in text.char_list() { is_xml_character(c) }
@@ -39,12 +39,16 @@ fn is_allowed_in_name(c: Char) -> Bool {
   Int(c) is not 0..=0x1f | 0x7f..=0x9f | 0x2028 | 0x2029 | 0xfffe | 0xffff
 }
 
+// Removes extra spaces, and any difference in how accents are encoded.
+pub fn tidied(text: Str) -> Text { unicode.words(unicode.nfc(text)).join(" ") }
+
 pub data Story {
   name: Text,
   seed: Int,
   customer: Customer,
   looks: Looks,
   need: Need,
+  reason: Text,
   pence_lent: Int,
   ticket_number: Int,
   note: Text,
@@ -67,6 +71,13 @@ const lodgings: List<(Text, Shelving)> = [
   ("Will not stay folded.", :anywhere),
   ("Has the drawer with the string.", :anywhere),
 ]
+
+// Returns none unless a note begins with one of the broker's sentences about the shelves.
+pub fn shelving_in(note: Str) -> Shelving? {
+  lodgings
+    .first_where(((lodging, shelving)) => shelving != :anywhere and note.starts_with(lodging))
+    .map(found => found.1)
+}
 
 fn habits(hat: Hat) -> List<Text> {
   [
@@ -95,7 +106,7 @@ table known_by(hat: Hat) -> Str {
 
 // This and the drawing use no port, so that nothing but the command line can change a shop.
 pub fn Story.new(given_name: Name, seed: Int) -> Story uses nothing {
-  name = unicode.words(unicode.nfc(given_name)).join(" ")
+  name = tidied(given_name)
   var rng = random.stream(hash(name), seed)
 
   // These are picked in a fixed order, since any other would give everyone a different shop.
@@ -107,7 +118,19 @@ pub fn Story.new(given_name: Name, seed: Int) -> Story uses nothing {
   (lodging, shelving) = pick(edit rng, lodgings)
   note = "{lodging} {pick(edit rng, habits(customer.hat))}"
   decor_seed = rng.below(1 << 60)
-  Story { name, seed, customer, looks, need, pence_lent, ticket_number, note, shelving, decor_seed }
+  Story {
+    name,
+    seed,
+    customer,
+    looks,
+    need,
+    reason: need.reason,
+    pence_lent,
+    ticket_number,
+    note,
+    shelving,
+    decor_seed,
+  }
 }
 
 // Returns the note that the broker would have written, had the customer worn this hat.

@@ -4,12 +4,15 @@ import ./chalk { Chalk, line, rub, shape }
 import ./floor
 import ./geometry
 import ./holes
-import ./lettering { centered, paragraph }
+import ./lettering { Space, centered, paragraph }
 import ./needs
 import ./sketch { Frame, Vec, vec }
 import ./slide { Patch }
 import ./story { Story }
 import ./svg
+
+pub const note_space = Space { width: 22.5, height: 30, largest: 2.8, smallest: 1.6 }
+pub const reason_space = Space { width: 17, height: 12, largest: 2, smallest: 1.6 }
 
 pub fn draw(story: Story) -> Html {
   edge = [svg.closed(slide.ticket_outline())]
@@ -46,7 +49,7 @@ fn darkness(story: Story) -> Html {
   border = 2 * F64(slide.slack) / F64(geometry.mm)
   marks = [
     svg.fill([svg.around(Patch.darkness.area())], Chalk.slate.color),
-    paragraph(Frame.upright(vec(79, 56.6)), story.need.reason, 2, 17, 12, :yellow),
+    reason_space.write("reason", Frame.upright(vec(79, 56.6)), story.reason, :yellow),
     svg.line(edge, Chalk.white.color, border + 0.6, 0.8),
     svg.line(edge, Chalk.soot.color, border),
     svg.fill(edge, Chalk.soot.color),
@@ -89,7 +92,7 @@ fn stub(story: Story) -> Html {
     centered(at.moved(0, 21.4), "the shadow of", 1.8, :gray),
     lettering.fenced("name", at.moved(0, 15.2), story.name, 3.4, 23, 10.4, :yellow),
     centered(at.moved(0, 7.4), "Lent {needs.money(story.pence_lent)}", 1.9),
-    paragraph(at.moved(0, -10.2), story.note, 2.8, 22.5, 30, :white),
+    note_space.write("note", at.moved(0, -10.2), story.note, :white),
     lettering.write(at.moved(-10.6, -31), "pull to pawn", 1.9, :rose),
     line(at, "6,-30.3 10.5,-30.3 | 9.2,-29.3 10.5,-30.3 9.2,-31.3", :rose),
     lettering.write(at.moved(-6.8, -36), "push to redeem", 1.9, :green),
