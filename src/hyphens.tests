@@ -18,7 +18,7 @@ fn lines_of(name: Name) -> List<Mark> {
 }
 
 // Returns the height of a capital, by comparing the line's ink with that of a large copy.
-fn size_of(line: Mark) -> F64 {
+pub fn size_of(line: Mark) -> F64 {
   [large] = Printout(lettering.write(Frame { origin: vec(0, 0) }, line.words, 100).xml()).marks
     else panic("expected one line")
   (low, high) = bounds(line.points(), 0)

@@ -112,6 +112,15 @@ test "the shadow comes and goes, whatever the seed does to the floorboards" (see
   expect printout.views(shadow, pulled_out).all(view => is_all_floorboards(view))
 }
 
+test "the shadow comes and goes, whatever I choose" (order: Order, seed: Int) {
+  set_time_limit(120s)
+  wordy = Order { ..order, note: "Åsa, jiggy! ".repeat(16), why: "Åsa, (jiggy) ".repeat(4) }
+  printout = Printout(sheet.draw(wordy.fill(Story("Ada", seed))))
+  (shadow, _) = printout.holes()
+  expect printout.views(shadow, pushed_in).all(view => is_all_dark(view))
+  expect is_all_floorboards(printout.seen_through(shadow, pulled_out))
+}
+
 // There are a thousand customers, so these tests draw just the ticket's dark patch.
 fn darkness_for(story: Story) -> Printout {
   Printout(svg.placed(on_ticket, ticket.darkness_alone(story)).xml())

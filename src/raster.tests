@@ -124,7 +124,7 @@ fn Raster.stroked(self, strokes: [Stroke], radius: F64) -> List<Bool> {
   inked
 }
 
-fn distance_to_line(at: Vec, from: Vec, to: Vec) -> F64 {
+pub fn distance_to_line(at: Vec, from: Vec, to: Vec) -> F64 {
   (line, offset) = (to - from, at - from)
   if from == to { return offset.length() }
   along = (offset.x * line.x + offset.y * line.y) / (line.x * line.x + line.y * line.y)

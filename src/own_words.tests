@@ -1,0 +1,190 @@
+// Rule 10, on the drawn ticket: my words are whole, in order, inside their space and at least 1.6
+// mm tall, or I'm refused.
+import ./chalk { Chalk }
+import ./customer { every_customer }
+import ./holes
+import ./hyphens { size_of }
+import ./lettering
+import ./order { Order, Refusal }
+import ./printout { Mark, Printout, is_inside, on_ticket }
+import ./raster { distance_to_line }
+import ./sheet
+import ./sketch { Frame, Stroke, Vec, vec }
+import ./story { Name, Story }
+import ./svg
+import ./ticket
+
+// These are the spaces and sizes that the broker's note and the reason have always had.
+table Slot | center: Vec      | width: F64 | height: F64 | largest: F64 {
+  note     | vec(107.5, 58.2) | 22.5       | 30          | 2.8
+  why      | vec(79, 56.6)    | 17         | 12          | 2
+}
+
+// Returns the edge of the space, in the ticket's own measurements.
+fn Slot.edge(self, margin: F64) -> Stroke {
+  Frame { origin: @center }.scaled(@width / 2 + margin, @height / 2 + margin)
+    .stroke("-1,-1 1,-1 1,1 -1,1 z")
+}
+
+// As with a name, a slanted letter or an accent may overhang by 0.6 mm.
+fn Slot.has(self, points: [Vec]) -> Bool {
+  edge = @edge(0.61).map(at => on_ticket.place(at))
+  points.all(at => is_inside(at, edge))
+}
+
+fn Slot.has_line(self, mark: Mark) -> Bool { mark.words != "" and @has(mark.points()) }
+
+fn Slot.story(self, text: Text) -> Story {
+  order = match self {
+    :note => Order { note: text }
+    :why => Order { why: text }
+  }
+
+  order.fill(Story("Ada Finch", 10))
+}
+
+fn Slot.lines(self, story: Story) -> List<Mark> {
+  Printout(svg.placed(on_ticket, ticket.draw(story)).xml()).marks.filter(mark => @has_line(mark))
+}
+
+// Returns the lines that some words are written in, having checked them.
+fn Slot.checked_lines(self, words: Text) -> List<Mark> {
+  lines = @lines(@story(words))
+  expect lines.map(line => line.words).join(" ") == words
+  for line in lines {
+    expect line.clips.all(clip => line.points().all(at => is_inside(at, clip[0])))
+    if line.kind == :font { expect line.clips.any(clip => @has(clip.flatten())) }
+  }
+
+  lines
+}
+
+table Word | spelling: Str {
+  short    | "Al"
+  joining  | "&"
+  greeting | "birthday!"
+  aside    | "(Åsa's?)"
+  quoted   | "\"jiggy\";"
+  barreled | "much-loved"
+  several  | "with love from all of us"
+  long     | "Congratulations"
+  longer   | "great-great-grandmother"
+}
+
+type Words = List<Word> where 1 <= it.size <= 30
+
+// Returns the fewest lines that any way of breaking at spaces needs, or none if a word is too wide.
+fn fewest_lines(words: [Text], size: F64, width: F64) -> Int? {
+  var fewest: List<Int> = [0]
+  for end in 1..=words.size {
+    starts = List
+      .filled_by(end, start => start)
+      .filter(start => lettering.width_of(words[start..end].join(" ")) * size <= width)
+    fewest.push(1 + (try starts.map(start => fewest[start]).min()))
+  }
+
+  fewest.last()
+}
+
+test "a greeting is written at least 1.6 mm tall, and only refused if it can't be" (
+  slot: Slot,
+  parts: Words,
+  is_in_font: Bool,
+) {
+  set_time_limit(120s)
+  words: List<Text> = parts.flat_map(part => part.spelling.words()
+    .map(word => if is_in_font { "ø{word}" } else { "{word}" }))
+  text = words.join(" ")
+  if fewest_lines(words, 1.6, slot.width) is some(count)
+      and F64(count) * 1.6 * 1.65 <= slot.height {
+    lines = slot.checked_lines(text)
+    expect lines.all(line => (line.kind == :font) == is_in_font)
+
+    // Ink is placed to 0.01 mm, so the longest line gives the best measure.
+    longest = lines.max_by(line => line.words.size) else panic("no lines")
+    expect 1.595 < size_of(longest) < slot.largest + 0.02
+
+    // The ticket lies on its side, with its top to the right.
+    expect lines.map(line => -line.points().sum(at => at.x) / F64(line.points().size)).is_sorted()
+  } else {
+    expect slot.story(text) fails Refusal { fault: :too_long, .. }
+  }
+}
+
+test "any text that a name could be is written as a name is, or is too long" (
+  slot: Slot,
+  text: Name,
+) {
+  set_time_limit(120s)
+  story = slot.story(text) catch Refusal { fault: :too_long, .. } { return }
+  words = Story(text, 1).name
+  expect slot.lines(story) == slot.checked_lines(words)
+}
+
+fn size_for(slot: Slot, words: Text) -> Text {
+  _ = slot.story(words) catch Refusal { fault: :too_long, .. } { return "too long" }
+  size_of(slot.checked_lines(words)[0]).to_fixed(2)
+}
+
+// Those at 1.60 don't fit at any of the usual sizes, which go down by 7% at a time.
+test size_for {
+  :note, "Happy birthday, Gran!"     => "2.80"
+  :note, "ø".repeat(18)              => "1.60"
+  :note, "ø".repeat(19)              => "too long"
+  :why, "You are only seventy once." => "2.00"
+  :why, "Emmmmmmmmmma"               => "1.60"
+  :why, "Hmmmmmmmmmma"               => "too long"
+}
+
+test "a note in the viewer's font leaves the name and the reason in chalk" {
+  marks = Printout(sheet.draw(Slot.note.story("  Tillykke,   Søren <3 "))).marks
+  expect marks.filter(mark => mark.kind == :font).map(mark => mark.words).join(" ")
+    == "Tillykke, Søren <3"
+}
+
+test "my words change nothing else on the sheet" {
+  set_time_limit(120s)
+  slot = each(Slot.all)
+  words: Text = each(
+    "Happy birthday!",
+    "</text> </g> &amp;",
+    "Al" + "\u{308}\u{30a}\u{316}".repeat(120),
+    "מזל טוב\u{202e}",
+  )
+  usual = Printout(sheet.draw(Story("Ada Finch", 10))).marks
+  marks = Printout(sheet.draw(slot.story(words))).marks
+  expect marks.filter(mark => not slot.has_line(mark))
+    == usual.filter(mark => not slot.has_line(mark))
+}
+
+// The shadow's chalk border reaches 2.3 mm past the hole, and the ticket may be 2 mm out of place.
+test "neither space comes within 2.3 mm of a hole, for any customer, however far I pull" {
+  set_time_limit(120s)
+  slot = each(Slot.all)
+  swept = slot.edge(0).map(at => if at.x > slot.center.x { at + vec(43, 0) } else { at })
+  for hole in every_customer().map(customer => holes.shadow_of(customer)) + [holes.basket()] {
+    edge = svg.closed(hole.edge)
+    for (corners, other) in [(edge, swept), (swept, edge)] {
+      for at in corners {
+        expect not is_inside(at, other)
+        for i in 1..other.size { expect distance_to_line(at, other[i - 1], other[i]) > 2.3 }
+      }
+    }
+  }
+}
+
+// A stout customer's hand comes within 1.8 mm of the overhang at the space's top left corner.
+test "only a pile of accents rises above the reason's space, and the shadow is painted over that" {
+  tallest = Slot.why.checked_lines(List.filled(4, "Ĩmmmmmmmmmm").join(" "))
+  top = on_ticket.place(Slot.why.edge(0)[0]).x
+  expect tallest.size == 4 and tallest[0].points().all(at => at.x + tallest[0].width / 2 < top)
+
+  piled = Slot.why.story("A" + "\u{30a}".repeat(40))
+  marks = Printout(ticket.darkness_alone(piled).xml()).marks
+  expect marks.any(mark => mark.kind == :font)
+  expect marks.last() is some(last) and last.kind == :fill and last.color == Chalk.soot.color
+}
+
+test "the reason is under the floor until the pull, and then it's all outside" {
+  expect Slot.why.edge(2.6).all(at => at.x < 92 and at.x + 43 > 92)
+}
