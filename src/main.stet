@@ -7,6 +7,7 @@ import ./portrait { Coat, Feature, Skin, Trim }
 import ./preview
 import ./sheet
 import ./story { Name, Story }
+import ./summary
 
 // Draws a sheet, as SVG, that folds into a tiny pawnshop for shadows.
 data Options {
@@ -24,8 +25,9 @@ data Options {
   note: cli.AnyText?,  // your own words, in place of the broker's note
   why: cli.AnyText?,   // your own words, in place of the reason beside the shadow
   preview: Bool,       // draw the folded model, before and after the pull, instead of the sheet
+  story: Bool,         // give the story as text, instead of a picture
   out: cli.File?,      // save to this file instead of printing
-}
+} where not (story and preview), "--story can't be used with --preview"
 
 Options is cli.Cli {
   name as "NAME",
@@ -71,8 +73,15 @@ fn main() -> u8 {
     return cli.report(cli.invalid("pawnshop", "--{e.option}: {e.fault.message}"))
   }
 
-  picture = if options.preview { preview.draw(story) } else { sheet.draw(story) }
-  io.save_or_print(options.out?.path(), add => add(picture)) catch e {
+  output = if options.story {
+    summary.write(story)
+  } else if options.preview {
+    preview.draw(story)
+  } else {
+    sheet.draw(story)
+  }
+
+  io.save_or_print(options.out?.path(), add => add(output)) catch e {
     return io.report(1, "pawnshop: {e}")
   }
 

@@ -70,11 +70,13 @@ const choices: List<(Text, Text)> = [
   ("face", "plain, spectacles, moustache, freckles"),
 ]
 
-// Returns why a command line is refused, having checked that it prints and saves nothing.
+// Returns why a command line is refused, having checked that it prints and saves nothing, and that
+// its story is refused too.
 fn refusal_of(arguments: Str) -> Text {
   write_file("old.svg", "as it was")
   refused = run_command(arguments)
   expect refused.exit_code == 2 and refused.stdout == ""
+  expect run_command("{arguments} --story") == refused
   for file in ["old.svg", "new.svg"] { expect run_command("{arguments} -o {file}") == refused }
   expect read_file("old.svg") == "as it was" and read_file("new.svg") is none
   refused.stderr
@@ -145,5 +147,100 @@ test "my words may start with a dash, and only the last that I give count" with 
     story = Order { note: "--love, Al", why: "-x-" }.fill(Story("Ada", 7))
     expect run_command("Ada 7 --why {"m".repeat(20)} --note '' --note '--love, Al' --why -x-")
       == CommandResult { stdout: sheet.draw(story) }
+  })
+}
+
+test "the story is fourteen lines, printed or saved" with scenarios {
+  story = """
+    name: Ada Finch
+    seed: 7
+    ticket: 8858
+    lent: 12s 9d
+    bought: telescope
+    why: The comet will not wait.
+    note: Top shelf, out of the sun. Very small and quiet at noon.
+    hat: flat-cap
+    build: lanky
+    outfit: jacket
+    coat: green
+    scarf: orange
+    skin: brown
+    face: spectacles
+
+    """
+  with_tool(() => {
+    expect run_command("'Ada Finch' 7 --story") == CommandResult { stdout: story }
+    expect run_command("'Ada Finch' 7 --story -o story.txt") == CommandResult {}
+    expect read_file("story.txt") == story
+  })
+}
+
+test "the story has what follows from my choices" with scenarios {
+  story = """
+    name: Ada Finch
+    seed: 72
+    ticket: 6015
+    lent: 15s 6d
+    bought: fiddle
+    why: The tune would not leave.
+    note: Shares a shelf with a bishop's. Waves at anyone in your hat.
+    hat: top-hat
+    build: lanky
+    outfit: skirt
+    coat: rose
+    scarf: orange
+    skin: peach
+    face: freckles
+
+    """
+  with_tool(() => {
+    expect run_command("'Ada Finch' 72 --bought fiddle --hat top-hat --story")
+      == CommandResult { stdout: story }
+  })
+}
+
+test "each word of each option changes its own line of the story, and only what follows from it"
+    with scenarios {
+  with_tool(() => {
+    dealt = run_command("'Ada Finch' 7 --story").stdout
+    for (option, words) in choices {
+      for word in words.split_text(", ") {
+        story = run_command("'Ada Finch' 7 --story --{option} {word}").stdout
+        expect story.lines().has("{option}: {word}")
+        for line in story.lines() {
+          label = line.cut(':').0
+          expect dealt.lines().has(line)
+            or label == option
+            or (option == "bought" and label is "lent" | "why")
+        }
+      }
+    }
+  })
+}
+
+test "adding any of the story's last ten lines, or all of them, draws the same file"
+    with scenarios {
+  set_time_limit(120s)
+  command = each(
+    "'Ada Finch' 7",
+    "'Ada Finch' 72 --bought fiddle --hat sou-wester",
+    "'Ada Finch' 7 --note '-x-   Søren <3 ' --why ' Zoe\u{308}: 70!'",
+  )
+  with_tool(() => {
+    drawn = run_command(command)
+    story = run_command("{command} --story").stdout
+    options: List<Text> = story.lines()[4..].map(line => {
+      (label, some(value)) = line.cut_text(": ") else panic("no label")
+      "--{label} \"{value}\""
+    })
+
+    expect drawn.exit_code == 0 and options.size == 10
+    for added in options + [options.join(" ")] { expect run_command("{command} {added}") == drawn }
+  })
+}
+
+test "the story can't be previewed" with scenarios {
+  with_tool(() => {
+    expect refusal_of("Ada 7 --story --preview").contains("--story can't be used with --preview")
   })
 }
