@@ -13,11 +13,11 @@ const slant: F64 = 0.1
 const line_spacing: F64 = 1.65
 const overhang: F64 = 0.6  // An ordinary accent may go this many millimeters outside its space.
 
-// A font's size is given in tenths of the writing's. The capitals of the common sans-serif fonts
-// are 0.715 of that or more, so at the usual size they may be 7% short of chalk's, and at the full
-// size they aren't.
-const usual_font_size = 13
-const full_font_size = 14
+// A font's size is given in tenths of the writing's.
+const usual_font_size: F64 = 13
+
+// The capitals of the common sans-serif fonts are from this share of the font's size up to 0.73.
+const shortest_capital: F64 = 0.68
 
 // A line of writing, at the alphabet's own size.
 type Writing { strokes: List<Stroke>, width: F64 }
@@ -93,7 +93,7 @@ type Passage {
   gap_after_hyphen: F64,
   is_handwritten: Bool,
   direction: Direction = :ltr,
-  font_size: Int = usual_font_size,
+  font_size: F64 = usual_font_size,
 }
 
 // With `at_hyphens`, each barrel of a double-barreled word is measured as a word of its own.
@@ -262,9 +262,9 @@ pub fn Space.write(self, id: Literal, frame: Frame, text: Str, color: Chalk) -> 
 
   // The sizes that are tried may step past the smallest, which is known to fit.
   size = max(passage.fit(@largest, @width, @height), @smallest)
-  if size * F64(usual_font_size) < @smallest * F64(full_font_size) {
-    passage.font_size = full_font_size
-  }
+
+  // A font's capitals are usually a little shorter than chalk's, but mustn't be under the smallest.
+  passage.font_size = max(usual_font_size, (10 * @smallest / (size * shortest_capital)).ceil())
 
   lines = passage.write_lines(frame, size, @width, color)
   if passage.is_handwritten { lines } else { svg.clipped(id, fence(frame, @width, @height), lines) }

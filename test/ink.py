@@ -59,13 +59,14 @@ def points_in(edge):
     return points
 
 
-def draw(name, seed):
-    subprocess.run([os.environ["PROGRAM"], name, str(seed), "-o", "sheet.svg"], check=True)
+def draw(name, seed, *options):
+    command = [os.environ["PROGRAM"], name, str(seed), *options, "-o", "sheet.svg"]
+    subprocess.run(command, check=True)
     return open("sheet.svg", encoding="utf-8").read()
 
 
-def check(seed):
-    draw("Ada Finch", seed)
+def check(seed, *options):
+    draw("Ada Finch", seed, *options)
     path = xml.parse("sheet.svg").find(f"{SVG}g[@id='cuts']/{SVG}path").get("d")
     _, _, _, around, between_legs, basket = [
         [(float(x), float(y)) for x, y in re.findall(r"([\d.]+),([\d.]+)", cut)]
@@ -93,17 +94,44 @@ def check(seed):
     assert share_of_bright_chalk(TRAVEL) > 0.06, f"seed {seed}: nothing was bought"
 
 
-def check_name_stays_in_its_spaces(name):
-    """Compares the sheet with a copy that has no text in a font."""
-    blank = re.sub(r"<text .*?</text>", "", draw(name, 1))
+def font_ink(name, *options):
+    """Returns the points where the sheet differs from a copy that has no text in a font."""
+    blank = re.sub(r"<text .*?</text>", "", draw(name, 1, *options))
     open("blank.svg", "w", encoding="utf-8").write(blank)
     named, unnamed = render("sheet.svg"), render("blank.svg")
     points = [(x / 4, y / 4) for x in range(4 * 210) for y in range(4 * 240)]
-    inked = [(x, y) for x, y in points if abs(named(x, y) - unnamed(x, y)) > 8]
+    return [(x, y) for x, y in points if abs(named(x, y) - unnamed(x, y)) > 8]
+
+
+def check_name_stays_in_its_spaces(name):
+    inked = font_ink(name)
     on_ticket = [(x, y) for x, y in inked if 63 < x < 76 and 177 < y < 202]
     in_caption = [(x, y) for x, y in inked if 8 < x < 100 and 215 < y < 222]
     assert on_ticket and in_caption, "the name can't be seen"
     assert len(on_ticket) + len(in_caption) == len(inked), "the name's ink strays"
+
+
+def check_words_stay_in_their_spaces(words):
+    inked = font_ink("Ada", "--note", words, "--why", words)
+    in_note = [(x, y) for x, y in inked if 28 < x < 60.4 and 177 < y < 202]
+    in_reason = [(x, y) for x, y in inked if 38.7 < x < 53 and 151.4 < y < 170.6]
+    assert in_note and in_reason, "the words can't be seen"
+    assert len(in_note) + len(in_reason) == len(inked), "the words' ink strays"
+
+
+def check_capitals_in_a_font():
+    """Measures an H at each size that a note or a reason shrinks to, down to the smallest."""
+    sheets = [draw("Ada", 1, "--note", "ø" * n, "--why", "ø" * (n - 4)) for n in range(10, 19)]
+    sheets.append(draw("Ada", 1, "--note", "øøøøøø øøøøøøøøøøøø " * 11))
+    sizes = [float(scale) * float(size) for scale, size in re.findall(
+        r"matrix\(([\d.]+) [^>]*>\s*<text [^>]*font-size='(\d+)'", "".join(sheets))]
+    open("capital.html", "w").write("""<body><script>
+        const pen = document.createElement("canvas").getContext("2d");
+        pen.font = "1000px sans-serif";
+        document.body.textContent = pen.measureText("H").actualBoundingBoxAscent / 1000;
+        </script>""")
+    capital = float(re.search(r"<body>([\d.]+)", chromium("capital.html", "--dump-dom"))[1])
+    assert min(sizes) * capital >= 1.6, f"a capital is {min(sizes) * capital} mm tall ({capital})"
 
 
 def check_inkless_names_are_refused():
@@ -137,7 +165,11 @@ if not shutil.which("chromium"):
 for seed in range(4):
     check(seed)
 
-check_name_stays_in_its_spaces("Ada" + "\u0308\u030a\u0316" * 120)
+PILED = "Ada" + "\u0308\u030a\u0316" * 120
+check(7, "--bought", "cake", "--build", "stout", "--why", f"{PILED} " * 12, "--note", PILED)
+check_words_stay_in_their_spaces(PILED)
+check_capitals_in_a_font()
+check_name_stays_in_its_spaces(PILED)
 check_inkless_names_are_refused()
 
 chromium("sheet.svg", "--print-to-pdf=sheet.pdf")

@@ -1,5 +1,5 @@
 #!/usr/bin/env python3
-"""Gives the built program awkward names, and reads what it draws with a real XML parser."""
+"""Gives the built program awkward names, notes and reasons, and reads them with an XML parser."""
 import os
 import subprocess
 import xml.etree.ElementTree as xml
@@ -28,3 +28,13 @@ for name in [
 for name in [b"Ada\xff", b"\xed\xa0\x80", "Ada\tFinch", "Ada\x85", "\u200b", "\u2800", "Ada\uffff"]:
     refused = run(name)
     assert (refused.returncode, refused.stdout) == (2, b""), f"{name!r} wasn't refused"
+    for option in ["--note", "--why"]:
+        refused = run("Ada", option, name)
+        assert (refused.returncode, refused.stdout) == (2, b""), f"{option} {name!r} wasn't refused"
+
+for words in ["Tillykke, Søren <3", "<b>&amp; 'x' \"y\" ]]>", "</text> <script> <!--", "-o {x} 影"]:
+    for options in [(), ("--preview",)]:
+        picture = xml.fromstring(run("Ada", "--note", words, "--why", words, *options).stdout)
+        for space in ["note", "reason"]:
+            lines = picture.findall(f".//{SVG}g[@clip-path='url(#{space})']//{SVG}text")
+            assert " ".join(line.text for line in lines) == words, f"{words!r} isn't the {space}"

@@ -20,3 +20,13 @@ grep -q 'not blank' error
 tail -n 1 long.svg | grep -q '</svg>'
 "$PROGRAM" "$(yes 'Zoë-Finch' | head -n 10000 | tr '\n' '-')" 7 > barreled.svg
 tail -n 1 barreled.svg | grep -q '</svg>'
+
+# A note or a reason of that length is refused.
+for option in --note --why; do
+  code=0
+  "$PROGRAM" Ada 7 "$option" "$(yes 'Zoë Finch' | head -n 10000 | tr '\n' ' ')" -o wordy.svg \
+    2> error || code=$?
+  test "$code" = 2
+  test ! -e wordy.svg
+  grep -q -e "$option: too long" error
+done
