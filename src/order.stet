@@ -36,8 +36,35 @@ fn own_words(option: Str, given: Text?, space: Space) -> Text? {
   words
 }
 
+// Whether two stories agree in all that no choice may change.
+spec fn is_same_deal(one: Story, other: Story) -> Bool {
+  one.name == other.name
+    and one.seed == other.seed
+    and one.ticket_number == other.ticket_number
+    and one.decor_seed == other.decor_seed
+    and one.customer.left_arm == other.customer.left_arm
+    and one.customer.right_arm == other.customer.right_arm
+    and one.pence_lent - one.need.pence == other.pence_lent - other.need.pence
+}
+
 // The whole story is dealt first, so that a choice can't change what's dealt after it.
 pub fn Order.fill(self, dealt: Story) -> Story uses nothing {
+  // I get what I chose, and where I chose nothing, what was dealt.
+  claim if succeeds {
+    result.need == (@bought else dealt.need)
+      and result.customer.hat == (@hat else dealt.customer.hat)
+      and result.customer.build == (@build else dealt.customer.build)
+      and result.customer.outfit == (@outfit else dealt.customer.outfit)
+      and result.looks.coat == (@coat else dealt.looks.coat)
+      and result.looks.trim == (@scarf else dealt.looks.trim)
+      and result.looks.skin == (@skin else dealt.looks.skin)
+      and result.looks.feature == (@face else dealt.looks.feature)
+  }
+
+  claim if succeeds { is_same_deal(result, dealt) }
+  claim if succeeds and @note is none { result.shelving == dealt.shelving }
+  claim if @note is none and @why is none { succeeds }
+
   note = own_words("note", @note, note_space)
   why = own_words("why", @why, reason_space)
   need = @bought else dealt.need

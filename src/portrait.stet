@@ -149,3 +149,9 @@ fn hat(at: Frame, style: Hat, looks: Looks) -> Html {
   edge = at.stroke(half) + at.mirrored().stroke(half).reversed()
   "{chalk.shade([edge], color, 0.45)}{line(at, trimming, looks.trim.chalk, 0.45)}"
 }
+
+test "each color that can be chosen is the chalk of that name" {
+  expect Coat.all.all(coat => coat.name == coat.chalk.name)
+  expect Trim.all.all(trim => trim.name == trim.chalk.name)
+  expect Skin.all.all(skin => skin.name == skin.chalk.name)
+}
