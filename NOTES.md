@@ -63,9 +63,10 @@ None.
   font and direction. Each is in chalk or in the font by itself, and breaks only at spaces.
 - Each has the space and size of the writing that it replaces, and shrinks to fit. If it can't fit with
   capitals 1.6 mm tall, it's refused, with the option's name and "too long".
+- A font's capitals are shorter than chalk's. So near 1.6 mm, the giver's words are set in a font up to
+  15% taller than a name's would be, in the same lines.
 - `--note` and `--why` take the next argument as their text, even if it starts with a dash.
 - A giver's note that begins with exactly "Top shelf, out of the sun." or "Shares a shelf with a
   bishop's.", extra spaces aside, arranges the shelves as if the broker had written it. Any other leaves
   them as they'd be without it, even if they were arranged for the note that it replaces.
 - `--story` refuses whatever the sheet would, and is refused with `--preview`.
-- The chalk alphabet has A to Z, a to z, common accents, the digits and `. , : ' ’ - % ! ? & ( ) ; "`.

@@ -12,6 +12,34 @@ Open shop.svg in a browser, and print it at full size on one side of card 0.18 t
 160 to 200 gsm), A4 or US Letter. You'll need scissors, a craft knife and glue. The directions are on
 the sheet. The shop is 92 mm wide, 96 deep and 64 tall, and the ticket travels 43 mm.
 
+## Making a gift
+Choose what matters, and the seed deals the rest. Read the story first, and then draw it:
+
+    set -- "Ada Finch" 7 --bought cake --hat bun --build stout --outfit skirt \
+      --coat violet --scarf white --skin peach --face spectacles \
+      --note 'Happy birthday, Gran! It saved you a slice.' --why 'You are only seventy once.'
+    tmp/main "$@" --story        # fourteen lines of text, the last ten as their options take them
+    tmp/main "$@" -o gift.svg
+
+`--help` lists each option's words. A choice changes that thing and what follows from it: the purchase
+brings its own reason and price, and the broker's "your hat" or "your scarf" follows the hat.
+
+`--note` replaces the broker's note, and `--why` the reason that comes out with the shadow. Each shrinks
+to fit, and is refused as too long if its capitals would be under 1.6 mm tall. About this many
+characters fit:
+
+| | In chalk | In the viewer's font | In one word |
+|-|-|-|-|
+| `--note` | 230 | 180 | 18, or 9 Chinese or Japanese |
+| `--why` | 60 | 50 | 14, or 7 Chinese or Japanese |
+
+Lines break only at spaces, so a script that's written without spaces needs some put in. The chalk
+alphabet has A to Z, a to z, common accents, the digits and `. , : ' ’ - % ! ? & ( ) ; "`. Any other
+character, even a curly “ or a long dash, puts that whole text in the viewer's font.
+
+A note that begins with exactly "Top shelf, out of the sun." or "Shares a shelf with a bishop's." has
+the shelves arranged to match. The truth of any other is your affair.
+
 ## How thickness is reckoned
 Every crease is taken to be a sharp right angle in the middle of the card's thickness, and glue to take
 no room. The lines are placed for 0.25 mm card:
@@ -45,8 +73,14 @@ tested, and so is that the ticket meets those tabs.
 **Proved,** in src/story.stet: a name that's accepted has only characters that an SVG file can hold.
 Which names are accepted, and how they're drawn, is only tested.
 
+**Proved,** in src/order.stet, of the story: the purchase, hat, build, outfit, colors and face are as
+chosen, or else as dealt, and no mix of them is refused. No option changes the name, the seed, the
+ticket's number, the arms' poses, the pence lent over the price, or the number that the shelves and the
+floorboards are dealt from. Only a note can change how the shelves are arranged. Reading the options,
+the words of the note and the reason, and drawing the story are only tested.
+
 **Checked by the compiler:** the story and the drawing can't use a clock, the system's random numbers
-or a file, so they depend on the name and the seed alone.
+or a file, so they depend on the name, the seed and the choices alone.
 
 **Checked on every run:** each hole stays within the floor that's set aside for it.
 
@@ -76,14 +110,22 @@ shelves or the customer's hat is true, and there are eleven different owners and
 **Tested on the drawn ticket,** for generated names in chalk and in a font: a name is as large as any
 way of breaking it at spaces and hyphens allows, and breaks at a hyphen only if that makes it larger.
 
+**Tested on the drawn ticket,** for awkward and generated notes and reasons: the words are whole, in
+order and in their space, give or take 0.6 mm for a slant or an accent. Generated greetings are at least
+1.6 mm tall, and are refused only if no way of breaking them fits. For every customer, both spaces stay
+2.3 mm from both holes, all along the ticket's travel.
+
+**Tested on the command:** every word of every option, that a refusal prints and saves nothing, and, for
+three commands, that adding the story's lines as options draws the same file.
+
 **Pinned,** in src/same_shop.tests: the stories of 502 names and seeds, the pictures of twelve, one for
 each purchase, and the back walls of sixteen more. A change to any of them fails a test.
 
-**Tested on the built program:** an XML parser reads the sheet and the preview for awkward names. If
-Chromium is installed, it draws four sheets to check the ink under the holes, and one more to check
-that a pile of accents stays in its space. It checks that 160 names in mixed scripts read in the right
-order, and that a character that leaves no ink is refused as a name. It also prints a sheet on one
-page.
+**Tested on the built program:** an XML parser reads the sheet and the preview for awkward names, notes
+and reasons. If Chromium is installed, it draws five sheets to check the ink under the holes, and two
+more to check that a pile of accents stays in its space. It checks that the giver's words have capitals
+1.6 mm tall in its own font, that 160 names in mixed scripts read in the right order, and that a
+character that leaves no ink is refused as a name. It also prints a sheet on one page.
 
-Nobody has built it from real card yet. A name that's set in the viewer's font looks only as good as
+Nobody has built it from real card yet. Text that's set in the viewer's font looks only as good as
 that font, and a very long name is too small to read.
