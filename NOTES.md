@@ -1,7 +1,10 @@
 # Notes
 
 ## Open questions
-None.
+- May a small customer differ a little from an exact small copy? An exact one breaks rules 5 and 10: heels
+  3.3 mm wide, strips of card 1.4 mm wide, and a hand whose shadow covers the reason. I took the 3 mm
+  that the width may be out as leave to reshape just those parts (see the last lines below), so that no
+  height is refused and no writing moves.
 
 ## What must always hold
 1. I never see past the ticket. It fills the whole silhouette, and the basket, at both ends of its
@@ -23,8 +26,12 @@ None.
 10. My own words are on the ticket whole, in order, inside their space and at least 1.6 mm tall, or I'm
     refused. They never spoil the sheet or show in either hole.
 11. Whatever I choose, the model still cuts, folds and slides, and the shadow comes and goes.
-12. Adding any of the last ten lines of `--story` to my command, as an option, draws the very same file.
+12. Adding any of the last eleven lines of `--story` to my command, as an option, draws the very same file.
 13. A refusal has exit code 2, prints nothing on standard output, and neither makes nor changes a file.
+14. My customer is as tall as I asked, to within 0.5 mm, and narrower to match, to within 3 mm. Nothing
+    changes but them and their shadow.
+15. With no height, or with 100, I get the sheet and the preview that I got before there was `--height`,
+    byte for byte.
 
 ## Other rules
 - A name is refused, with exit code 2, if it's blank or invisible, has a control character, or isn't
@@ -70,3 +77,10 @@ None.
   bishop's.", extra spaces aside, arranges the shelves as if the broker had written it. Any other leaves
   them as they'd be without it, even if they were arranged for the note that it replaces.
 - `--story` refuses whatever the sheet would, and is refused with `--preview`.
+- `--height` takes a whole number from 60 to 100, and the seed never deals one. Any other value is
+  refused, with the option's name and both ends of its range.
+- At any height, each heel is at least 5 mm wide, and each leg and the gap between them at least 2 mm. So
+  a small customer has big shoes for their size.
+- A small customer who waves in a sou'wester holds that hand farther out, to stay 2 mm from the brim.
+- If a small customer's hand would bring their shadow's border onto the reason's space, that arm is drawn
+  just enough smaller to clear it, whatever the reason says.
