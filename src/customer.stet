@@ -2,7 +2,7 @@
 // half, from the floor upward, and is mirrored for the left.
 import random
 import ./geometry { Point }
-import ./sketch { Frame, Stroke, vec }
+import ./sketch { Frame, Stroke, Vec, vec }
 
 // `profile` runs from the ankle to the waist. `inseam` is the height of the gap between the legs.
 pub table Outfit | inseam: F64 | profile: Str {
@@ -39,7 +39,17 @@ pub table Build | width: F64 | height: F64 {
   stout         | 1.08       | 0.92
 }
 
-pub data Customer { build: Build, outfit: Outfit, left_arm: Arm, right_arm: Arm, hat: Hat }
+// This is a percentage of a grown-up's height.
+pub type Height = Int where 60 <= it <= 100
+
+pub data Customer {
+  build: Build,
+  outfit: Outfit,
+  left_arm: Arm,
+  right_arm: Arm,
+  hat: Hat,
+  height: Height = 100,
+}
 
 pub fn Customer.invent(edit rng: random.Rng) -> Customer {
   left_arm = pick(edit rng, Arm.all)
@@ -59,7 +69,40 @@ pub fn pick<T: Copy>(edit rng: random.Rng, choices: [T]) -> T { choices[rng.belo
 pub const lying = Frame { origin: vec(55, 57.6), x_axis: vec(12, 5) / 13, y_axis: vec(5, -12) / 13 }
 
 // Returns the frame that the right half is drawn in, on the floor.
-pub fn Customer.frame(self) -> Frame { lying.scaled(@build.width, @build.height) }
+pub fn Customer.frame(self) -> Frame { lying.scaled(@scale().x, @scale().y) }
+
+// Returns how many millimeters one step of the drawing takes, across and up.
+fn Customer.scale(self) -> Vec { vec(@build.width, @build.height) * (F64(@height) / 100) }
+
+// Card is no easier to cut for a child, so these millimeters don't shrink. Each has a little over,
+// since the cuts are rounded.
+const narrowest_heel: F64 = 5.02
+const narrowest_strip: F64 = 2.02
+
+// These return how far from the middle a leg is drawn, at the heel and at the ankle.
+fn Customer.stance(self) -> F64 { max(1.3, narrowest_strip / 2 / @scale().x) }
+fn Customer.instep(self) -> F64 { max(1.6, @stance()) }
+
+// Returns how much longer than usual the shoe is drawn, so that its heel is wide enough.
+pub fn Customer.toe_room(self) -> F64 { max(0, @stance() + narrowest_heel / @scale().x - 7.3) }
+
+// At any scale narrower than this, the floor between a waving hand and a sou'wester is too thin.
+const narrowest_wave: F64 = 0.66
+
+// Returns the frames that the left arm and the right are drawn in.
+pub fn Customer.arm_frames(self) -> (Frame, Frame) {
+  (@arm_frame(@frame().mirrored(), @left_arm), @arm_frame(@frame(), @right_arm))
+}
+
+fn Customer.arm_frame(self, side: Frame, arm: Arm) -> Frame {
+  is_by_brim = arm == :waving and @hat == :sou_wester
+  if is_by_brim { from_shoulder(side, max(1, narrowest_wave / @scale().x), 1) } else { side }
+}
+
+// Scales a frame, and leaves the shoulder where it was.
+fn from_shoulder(side: Frame, x: F64, y: F64) -> Frame {
+  side.moved(6 * (1 - x), 33.3 * (1 - y)).scaled(x, y)
+}
 
 // Two cuts, which stop short of each other at the heels. Both run from left to right.
 pub data Silhouette { around: List<Point>, between_legs: List<Point> }
@@ -67,17 +110,33 @@ pub data Silhouette { around: List<Point>, between_legs: List<Point> }
 pub fn Customer.silhouette(self) -> Silhouette {
   right = @frame()
   left = right.mirrored()
-  inside_leg = "1.3,0 1.6,2.6 1.3,{@outfit.inseam} 0,{@outfit.inseam}"
+  (left_arm, right_arm) = @arm_frames()
+  inside_leg = "{@stance()},0 {@instep()},2.6 {@stance()},{@outfit.inseam} 0,{@outfit.inseam}"
   Silhouette {
-    around: joined(left.stroke(@profile(@left_arm)), right.stroke(@profile(@right_arm))),
+    around: joined(@profile(left, @left_arm, left_arm), @profile(right, @right_arm, right_arm)),
     between_legs: joined(left.stroke(inside_leg), right.stroke(inside_leg)),
   }
 }
 
-fn Customer.profile(self, arm: Arm) -> Text {
-  shoe = "7.3,0 ~7.5,2.2 4.9,2.8"
+fn Customer.profile(self, side: Frame, arm: Arm, arm_frame: Frame) -> Stroke {
   neck_and_cheek = "2.4,34.8 ~4.6,36 4.4,39.5"
-  "{shoe} {@outfit.profile} {arm.profile} {neck_and_cheek} {@hat.profile}"
+  @toe_to_waist().map(at => side.place(at))
+    + @waist_to_shoulder(arm).map(at => arm_frame.place(at))
+    + side.stroke("{neck_and_cheek} {@hat.profile}")
+}
+
+const as_drawn = Frame { origin: vec(0, 0) }
+
+fn Customer.toe_to_waist(self) -> Stroke {
+  shoe = "{7.3 + @toe_room()},0 ~{7.5 + @toe_room()},2.2 4.9,2.8"
+  outside_leg = @instep() + narrowest_strip / @scale().x
+  as_drawn.stroke("{shoe} {@outfit.profile}").map(at => vec(max(at.x, outside_leg), at.y))
+}
+
+// An arm's profile may begin with a curve, which has to start from the outfit's last point.
+fn Customer.waist_to_shoulder(self, arm: Arm) -> Stroke {
+  waist = @outfit.profile.words().last() else panic("an outfit has no profile")
+  as_drawn.stroke("{waist} {arm.profile}")[1..]
 }
 
 fn joined(left: Stroke, right: Stroke) -> List<Point> {

@@ -1,3 +1,4 @@
+import ./raster { bounds }
 import ./sketch { Vec }
 import ./slide { Opening }
 
@@ -18,14 +19,48 @@ pub fn every_customer() -> List<Customer> {
   customers
 }
 
+// Returns every grown-up, or else enough children that each build has each pose, on each side, with
+// every outfit and with every hat. The two arms are far apart, and so are the outfit and the hat.
+pub fn customers_at(height: Height) -> List<Customer> {
+  if height == 100 { return every_customer() }
+  every_customer()
+    .filter(one => one.left_arm == one.right_arm and Int(one.outfit) == Int(one.hat) % 3)
+    .map(one => Customer { ..one, height })
+}
+
+// Returns where a point of the floor is on the customer: across from their middle, and up from
+// their heels.
+pub fn upright(at: Vec) -> Vec {
+  offset = at - vec(55, 57.6)
+  vec(12 * offset.x + 5 * offset.y, 5 * offset.x - 12 * offset.y) / 13
+}
+
+// Returns the greatest width and the height of a customer with this edge.
+pub fn size_within(edge: [Vec]) -> Vec {
+  (low, high) = bounds(edge.map(at => upright(at)), 0)
+  high - low
+}
+
+fn Customer.size(self) -> Vec {
+  size_within(@silhouette().outline().map(point => Vec.of(point)))
+}
+
+test "a customer is as tall as I asked, and narrower to match" {
+  height = each(60..=100)
+  for customer in customers_at(height) {
+    error = customer.size() - Customer { ..customer, height: 100 }.size() * F64(height) / 100
+    expect error.y.abs() <= 0.5 and error.x.abs() <= 3
+  }
+}
+
 test "every customer lies within the part of the floor that the ticket fills" {
-  for customer in every_customer() {
+  for customer in customers_at(each(60..=100)) {
     expect customer.silhouette().outline().all(point => Opening.shadow.bounds.has(point))
   }
 }
 
 test "every customer has two heels, in one line, each at least 5 mm wide" {
-  for customer in every_customer() {
+  for customer in customers_at(each(60..=100)) {
     for heel in customer.silhouette().heels() {
       expect (Vec.of(heel[1]) - Vec.of(heel[0])).length() >= 5
       for end in heel {
@@ -51,7 +86,7 @@ fn edges_meet(a: Point, b: Point, c: Point, d: Point) -> Bool {
 
 // A cut that met itself, or the other one, would free a scrap of the customer or of the floor.
 test "no customer's cuts touch or cross" {
-  for customer in every_customer() {
+  for customer in customers_at(each(60..=100)) {
     outline = customer.silhouette().outline()
     for i in 0..outline.size {
       for j in i + 2..(if i == 0 { outline.size - 1 } else { outline.size }) {
@@ -75,7 +110,7 @@ fn distance_to_edge(at: Vec, from: Vec, to: Vec) -> F64 {
 // Places that are far apart along the cut but close on the paper would be a thin neck or a sliver.
 test "no customer has a neck or a gap under 2 mm wide, but for tips under 6 mm long" {
   set_time_limit(120s)
-  for customer in every_customer() {
+  for customer in customers_at(each(60..=100)) {
     points = customer.silhouette().outline().map(point => Vec.of(point))
     var along: List<F64> = [0]
     for i, at in points {
@@ -88,6 +123,20 @@ test "no customer has a neck or a gap under 2 mm wide, but for tips under 6 mm l
         if min(min(to_start, to_end), along[points.size] - max(to_start, to_end)) > 12 {
           expect distance_to_edge(at, from, points[(j + 1) % points.size]) >= 2
         }
+      }
+    }
+  }
+}
+
+// A short leg would pass for a tip above, but the customer stands on it.
+test "each leg, and the gap between them, is at least 2 mm wide all the way down" {
+  for customer in customers_at(each(60..=100)) {
+    Silhouette { around, between_legs } = customer.silhouette()
+    inside = between_legs.map(point => Vec.of(point))
+    for leg in [inside[..3], inside[4..]] {
+      expect leg.size == 3 and leg.all(at => upright(at).x.abs() >= 1)
+      for i in 1..3 {
+        expect around.all(point => distance_to_edge(Vec.of(point), leg[i - 1], leg[i]) >= 2)
       }
     }
   }

@@ -40,14 +40,15 @@ pub fn Looks.invent(edit rng: random.Rng) -> Looks {
 pub fn draw(customer: Customer, looks: Looks) -> Html {
   right = customer.frame()
   left = right.mirrored()
+  (left_arm, right_arm) = customer.arm_frames()
   edge = [svg.closed(customer.silhouette().outline())]
   marks = [
     svg.fill(edge, Chalk.slate.color),
-    leg(left),
-    leg(right),
+    leg(left, customer.toe_room()),
+    leg(right, customer.toe_room()),
     clothes(right, customer.outfit, looks),
-    arm(left, customer.left_arm, looks),
-    arm(right, customer.right_arm, looks),
+    arm(left_arm, customer.left_arm, looks),
+    arm(right_arm, customer.right_arm, looks),
     face(right, looks),
     shape(right, "-3.4,35 ~0,33.6 3.4,35 3.8,33 ~0,31.2 -3.8,33 z", looks.trim.chalk, 0.7),
     shape(right, "0.8,32.2 3,32.6 4,26.6 1.8,26.2 z", looks.trim.chalk, 0.7),
@@ -58,10 +59,11 @@ pub fn draw(customer: Customer, looks: Looks) -> Html {
   svg.clipped("customer", edge, "{marks}")
 }
 
-fn leg(side: Frame) -> Html {
+fn leg(side: Frame, toe_room: F64) -> Html {
+  shoe = "1.7,0.4 {6.9 + toe_room},0.4 ~{7 + toe_room},2 4.7,2.6 1.9,2.6 z"
   marks = [
     shape(side, "1.7,2.8 4.7,2.8 5.3,3.4 5.8,17 0,17 0,14.4 1.6,14.2 z", :gray, 0.25),
-    shape(side, "1.7,0.4 6.9,0.4 ~7,2 4.7,2.6 1.9,2.6 z", :brown, 0.5),
+    shape(side, shoe, :brown, 0.5),
   ]
 
   "{marks}"

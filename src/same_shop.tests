@@ -57,7 +57,9 @@ test "known names and seeds keep their stories" {
 test "five hundred more keep theirs" {
   stories = List.filled_by(500, n => {
     story = Story("Customer {n}", n - 250)
-    who = (story.name, story.seed, story.customer, story.looks)
+
+    // The digest is from before there were heights, so any but 100 would change it.
+    who = "{(story.name, story.seed, story.customer, story.looks)}".replace(", height: 100", "")
     "{who} {(story.need, story.pence_lent, story.ticket_number, story.note, story.decor_seed)}"
   })
 
