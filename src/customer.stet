@@ -3,6 +3,7 @@
 import random
 import ./geometry { Point }
 import ./sketch { Frame, Stroke, Vec, vec }
+import ./slide { reason_area }
 
 // `profile` runs from the ankle to the waist. `inseam` is the height of the gap between the legs.
 pub table Outfit | inseam: F64 | profile: Str {
@@ -95,8 +96,22 @@ pub fn Customer.arm_frames(self) -> (Frame, Frame) {
 }
 
 fn Customer.arm_frame(self, side: Frame, arm: Arm) -> Frame {
-  is_by_brim = arm == :waving and @hat == :sou_wester
-  if is_by_brim { from_shoulder(side, max(1, narrowest_wave / @scale().x), 1) } else { side }
+  if arm == :waving and @hat == :sou_wester {
+    return from_shoulder(side, max(1, narrowest_wave / @scale().x), 1)
+  }
+
+  // A grown-up's hand is above the reason, but a child's may be level with it.
+  edge = @waist_to_shoulder(arm)
+  var frame = side
+  while edge.any(at => is_near_reason(frame.place(at))) { frame = from_shoulder(frame, 0.99, 0.99) }
+  frame
+}
+
+// The shadow's border reaches 2.3 mm past the hole, and a line of writing may start 0.6 mm before
+// its space. The customer is always above that space or to its left.
+fn is_near_reason(at: Vec) -> Bool {
+  gap = Vec.of(reason_area.corners()[0]) - vec(0.6, 0) - at
+  vec(max(gap.x, 0), max(gap.y, 0)).length() < 2.4
 }
 
 // Scales a frame, and leaves the shoulder where it was.

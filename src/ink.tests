@@ -1,5 +1,5 @@
 // Rule 2, on the finished sheet. These tests lay the printed holes over the printed ticket.
-import ./customer { Customer, every_customer }
+import ./customer { Customer, Height, customers_at, every_customer }
 import ./holes
 import ./needs { Need }
 import ./order { Order }
@@ -53,7 +53,10 @@ fn average(dots: [F64]) -> F64 { dots.sum() / F64(dots.size) }
 
 fn share_of_bright_chalk(dots: [F64]) -> F64 { F64(dots.count(dot => dot > 120)) / F64(dots.size) }
 
-fn is_all_dark(dots: [F64]) -> Bool { dots.size > 10_000 and dots.all(dot => dot < 20) }
+// A child's hole has fewer dots, by the square of their height.
+fn is_all_dark(dots: [F64], height: Height = 100) -> Bool {
+  dots.size > height * height and dots.all(dot => dot < 20)
+}
 
 // Seams and nails are the darkest marks on the boards, and they're far lighter than slate.
 fn is_all_floorboards(dots: [F64]) -> Bool {
@@ -137,6 +140,13 @@ test "every customer's shadow is all dark" {
   expect printout.views(hole_of(customer), pushed_in).all(view => is_all_dark(view))
 }
 
+test "a child's shadow is all dark" (customer: Customer) {
+  set_time_limit(120s)
+  printout = darkness_for(Story { ..Story("Ada", 1), customer })
+  expect printout.views(hole_of(customer), pushed_in)
+    .all(view => is_all_dark(view, customer.height))
+}
+
 // The shadow is painted last, and its chalk border reaches 2.3 mm past the hole.
 test "no customer's shadow covers the line about why the money was needed" {
   set_time_limit(120s)
@@ -148,7 +158,7 @@ test "no customer's shadow covers the line about why the money was needed" {
   })
 
   (low, high) = bounds(writing, 2.3)
-  for customer in every_customer() {
+  for customer in List.filled_by(41, n => customers_at(60 + n)).flatten() {
     edge = under(hole_of(customer), pushed_in)
     expect not is_inside(low, edge)
     for i in 1..edge.size {

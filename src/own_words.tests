@@ -1,7 +1,7 @@
 // Rule 10, on the drawn ticket: my words are whole, in order, inside their space and at least 1.6
 // mm tall, or I'm refused.
 import ./chalk { Chalk }
-import ./customer { every_customer }
+import ./customer { customers_at }
 import ./holes
 import ./hyphens { size_of }
 import ./lettering
@@ -162,7 +162,8 @@ test "neither space comes within 2.3 mm of a hole, for any customer, however far
   set_time_limit(120s)
   slot = each(Slot.all)
   swept = slot.edge(0).map(at => if at.x > slot.center.x { at + vec(43, 0) } else { at })
-  for hole in every_customer().map(customer => holes.shadow_of(customer)) + [holes.basket()] {
+  customers = customers_at(each(60..=100))
+  for hole in customers.map(customer => holes.shadow_of(customer)) + [holes.basket()] {
     edge = svg.closed(hole.edge)
     for (corners, other) in [(edge, swept), (swept, edge)] {
       for at in corners {
@@ -173,7 +174,20 @@ test "neither space comes within 2.3 mm of a hole, for any customer, however far
   }
 }
 
-// A stout customer's hand comes within 1.8 mm of the overhang at the space's top left corner.
+// This is in a jacket, since a stout skirt is nearer than that, and nearest on a grown-up.
+test "no customer's hand comes within 2.3 mm of a letter that overhangs the start of its line" {
+  set_time_limit(120s)
+  [top, _, _, bottom, _] = Slot.why.edge(0).map(at => at - vec(0.6, 0)) else panic("not a box")
+  for customer in customers_at(each(60..=100)).filter(one => one.outfit == :jacket) {
+    edge = svg.closed(holes.shadow_of(customer).edge)
+    for i in 1..edge.size {
+      expect distance_to_line(edge[i], top, bottom) > 2.3
+      expect distance_to_line(top, edge[i - 1], edge[i]) > 2.3
+    }
+  }
+}
+
+// A stout customer's skirt comes within 1.8 mm of the overhang at the space's top left corner.
 test "only a pile of accents rises above the reason's space, and the shadow is painted over that" {
   tallest = Slot.why.checked_lines(List.filled(4, "Ĩmmmmmmmmmm").join(" "))
   top = on_ticket.place(Slot.why.edge(0)[0]).x

@@ -7,12 +7,18 @@ import ./holes
 import ./lettering { Space, centered, paragraph }
 import ./needs
 import ./sketch { Frame, Vec, vec }
-import ./slide { Patch }
+import ./slide { Patch, reason_area }
 import ./story { Story }
 import ./svg
 
 pub const note_space = Space { width: 22.5, height: 30, largest: 2.8, smallest: 1.6 }
-pub const reason_space = Space { width: 17, height: 12, largest: 2, smallest: 1.6 }
+
+pub const reason_space = Space {
+  width: F64(reason_area.right - reason_area.left) / F64(geometry.mm),
+  height: F64(reason_area.bottom - reason_area.top) / F64(geometry.mm),
+  largest: 2,
+  smallest: 1.6,
+}
 
 pub fn draw(story: Story) -> Html {
   edge = [svg.closed(slide.ticket_outline())]
@@ -49,7 +55,7 @@ fn darkness(story: Story) -> Html {
   border = 2 * F64(slide.slack) / F64(geometry.mm)
   marks = [
     svg.fill([svg.around(Patch.darkness.area())], Chalk.slate.color),
-    reason_space.write("reason", Frame.upright(vec(79, 56.6)), story.reason, :yellow),
+    reason_space.write("reason", Frame.upright(Vec.center_of(reason_area)), story.reason, :yellow),
     svg.line(edge, Chalk.white.color, border + 0.6, 0.8),
     svg.line(edge, Chalk.soot.color, border),
     svg.fill(edge, Chalk.soot.color),
