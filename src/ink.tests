@@ -120,7 +120,7 @@ test "the shadow comes and goes, whatever I choose" (order: Order, seed: Int) {
   wordy = Order { ..order, note: "Åsa, jiggy! ".repeat(16), why: "Åsa, (jiggy) ".repeat(4) }
   printout = Printout(sheet.draw(wordy.fill(Story("Ada", seed))))
   (shadow, _) = printout.holes()
-  expect printout.views(shadow, pushed_in).all(view => is_all_dark(view))
+  expect printout.views(shadow, pushed_in).all(view => is_all_dark(view, order.height))
   expect is_all_floorboards(printout.seen_through(shadow, pulled_out))
 }
 

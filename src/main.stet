@@ -1,6 +1,6 @@
 import cli
 import io
-import ./customer { Build, Hat, Outfit }
+import ./customer { Build, Hat, Height, Outfit }
 import ./needs { Need }
 import ./order { Order }
 import ./portrait { Coat, Feature, Skin, Trim }
@@ -16,12 +16,14 @@ data Options {
   bought: Need?,  // what the loan bought
   // the hat or hair (one of bowler, top-hat, flat-cap, sou-wester, bobble-hat, bun, curls)
   hat: HatWord?,
-  build: Build?,       // the customer's build
-  outfit: Outfit?,     // what the customer wears
-  coat: Coat?,         // the outfit's color
-  scarf: Trim?,        // the color of the scarf and all the trim
-  skin: Skin?,         // the skin's color
-  face: Feature?,      // what's on the face
+  build: Build?,    // the customer's build
+  outfit: Outfit?,  // what the customer wears
+  coat: Coat?,      // the outfit's color
+  scarf: Trim?,     // the color of the scarf and all the trim
+  skin: Skin?,      // the skin's color
+  face: Feature?,   // what's on the face
+  // the customer's height, as a percentage of a grown-up's, from 60 to 100
+  height: HeightText = "100",
   note: cli.AnyText?,  // your own words, in place of the broker's note
   why: cli.AnyText?,   // your own words, in place of the reason beside the shadow
   preview: Bool,       // draw the folded model, before and after the pull, instead of the sheet
@@ -40,6 +42,7 @@ Options is cli.Cli {
   scarf as "--scarf WORD",
   skin as "--skin WORD",
   face as "--face WORD",
+  height as "--height PERCENT",
   note as "--note TEXT",
   why as "--why TEXT",
   out as "-o --out FILE"
@@ -52,6 +55,11 @@ type HatWord = Text
 
 fn hat_called(word: Str) -> Hat? { Hat.all.first_where(hat => hat.word() == word) }
 
+// If the option were a Height, cli would refuse "72.5" without giving the range.
+type HeightText = Text where parse_height(it) is not none, "has to be a whole number from 60 to 100"
+
+fn parse_height(text: Str) -> Height? { Height.of(try text.to_int()) }
+
 fn Options.order(self) -> Order {
   Order {
     bought: @bought,
@@ -62,6 +70,7 @@ fn Options.order(self) -> Order {
     scarf: @scarf,
     skin: @skin,
     face: @face,
+    height: parse_height(@height) else panic("its type has checked it"),
     note: @note?.text(),
     why: @why?.text(),
   }

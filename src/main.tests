@@ -150,7 +150,7 @@ test "my words may start with a dash, and only the last that I give count" with 
   })
 }
 
-test "the story is fourteen lines, printed or saved" with scenarios {
+test "the story is fifteen lines, printed or saved" with scenarios {
   story = """
     name: Ada Finch
     seed: 7
@@ -166,12 +166,17 @@ test "the story is fourteen lines, printed or saved" with scenarios {
     scarf: orange
     skin: brown
     face: spectacles
+    height: 100
 
     """
   with_tool(() => {
     expect run_command("'Ada Finch' 7 --story") == CommandResult { stdout: story }
     expect run_command("'Ada Finch' 7 --story -o story.txt") == CommandResult {}
     expect read_file("story.txt") == story
+    for height in 60..=100 {
+      expect run_command("'Ada Finch' 7 --height {height} --story")
+        == CommandResult { stdout: story.replace("height: 100", "height: {height}") }
+    }
   })
 }
 
@@ -191,6 +196,7 @@ test "the story has what follows from my choices" with scenarios {
     scarf: orange
     skin: peach
     face: freckles
+    height: 100
 
     """
   with_tool(() => {
@@ -218,12 +224,13 @@ test "each word of each option changes its own line of the story, and only what 
   })
 }
 
-test "adding any of the story's last ten lines, or all of them, draws the same file"
+test "adding any of the story's last eleven lines, or all of them, draws the same file"
     with scenarios {
   set_time_limit(120s)
   command = each(
     "'Ada Finch' 7",
     "'Ada Finch' 72 --bought fiddle --hat sou-wester",
+    "'Ada Finch' 10 --height 60",
     "'Ada Finch' 7 --note '-x-   Søren <3 ' --why ' Zoe\u{308}: 70!'",
   )
   with_tool(() => {
@@ -234,7 +241,7 @@ test "adding any of the story's last ten lines, or all of them, draws the same f
       "--{label} \"{value}\""
     })
 
-    expect drawn.exit_code == 0 and options.size == 10
+    expect drawn.exit_code == 0 and options.size == 11
     for added in options + [options.join(" ")] { expect run_command("{command} {added}") == drawn }
   })
 }
@@ -242,5 +249,56 @@ test "adding any of the story's last ten lines, or all of them, draws the same f
 test "the story can't be previewed" with scenarios {
   with_tool(() => {
     expect refusal_of("Ada 7 --story --preview").contains("--story can't be used with --preview")
+  })
+}
+
+test "a height combines with other choices, and the last one wins" with scenarios {
+  story = """
+    name: Ada Finch
+    seed: 10
+    ticket: 9672
+    lent: 4s 6d
+    bought: boots
+    why: School starts on Monday.
+    note: Sleeps under the cat. Waves at anyone in your hat.
+    hat: bowler
+    build: middling
+    outfit: skirt
+    coat: blue
+    scarf: orange
+    skin: peach
+    face: plain
+    height: 90
+
+    """
+  child = Order { bought: :boots, height: 90 }.fill(Story("Ada Finch", 10))
+  command = "'Ada Finch' 10 --height {each("100", "tall")} --bought boots --height 90"
+  with_tool(() => {
+    expect run_command("{command} --story") == CommandResult { stdout: story }
+    expect run_command(command) == CommandResult { stdout: sheet.draw(child) }
+    expect run_command("{command} --preview") == CommandResult { stdout: preview.draw(child) }
+  })
+}
+
+test "the help gives the range of heights, and so does the refusal of any other" with scenarios {
+  with_tool(() => {
+    help = run_command("--help").stdout
+    expect help.lines().any(line => line.contains("--height ") and line.contains("60 to 100"))
+    for value in [
+      "59",
+      "101",
+      "72.5",
+      "80%",
+      "80.0",
+      "",
+      " 80",
+      "0",
+      "-80",
+      "tall",
+      "9".repeat(30),
+    ] {
+      expect refusal_of("'Ada Finch' 7 --height '{value}'")
+        .contains("--height: has to be a whole number from 60 to 100")
+    }
   })
 }

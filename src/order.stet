@@ -1,5 +1,5 @@
 // What the giver chose, and how that changes the story that was dealt.
-import ./customer { Build, Customer, Hat, Outfit }
+import ./customer { Build, Customer, Hat, Height, Outfit }
 import ./lettering { Space }
 import ./needs { Need }
 import ./portrait { Coat, Feature, Looks, Skin, Trim }
@@ -16,6 +16,7 @@ pub data Order {
   scarf: Trim? = none,
   skin: Skin? = none,
   face: Feature? = none,
+  height: Height = 100,
   note: Text? = none,
   why: Text? = none,
 }
@@ -61,6 +62,7 @@ pub fn Order.fill(self, dealt: Story) -> Story uses nothing {
       and result.looks.feature == (@face else dealt.looks.feature)
   }
 
+  claim if succeeds { result.customer.height == @height }
   claim if succeeds { is_same_deal(result, dealt) }
   claim if succeeds and @note is none { result.shelving == dealt.shelving }
   claim if @note is none and @why is none { succeeds }
@@ -76,6 +78,7 @@ pub fn Order.fill(self, dealt: Story) -> Story uses nothing {
       build: @build else dealt.customer.build,
       outfit: @outfit else dealt.customer.outfit,
       hat,
+      height: @height,
     },
     looks: Looks {
       coat: @coat else dealt.looks.coat,

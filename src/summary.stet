@@ -19,6 +19,7 @@ pub fn write(story: Story) -> Text uses nothing {
     scarf: {story.looks.trim.name}
     skin: {story.looks.skin.name}
     face: {story.looks.feature.name}
+    height: {story.customer.height}
 
     """
 }
