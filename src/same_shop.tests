@@ -4,7 +4,9 @@ import codec
 import sha256
 import ./customer { Customer }
 import ./needs { Need }
+import ./order { Order }
 import ./portrait { Looks }
+import ./preview
 import ./sheet
 import ./story { Story }
 import ./walls
@@ -95,4 +97,11 @@ test "shops whose shelves agree with the note as they're dealt keep them" {
   seeds = [35, 64, 85, 98, 137, 149, 227, 284, 300, 301, 302, 341, 18, 113, 250, 411]
   expect digest(seeds.map(seed => walls.back(Story("Ada Finch", seed)).xml()).join(""))
     == "8976e944674f753b"
+}
+
+// Rule 15. These digests are of the files that were made before there was a height.
+test "with no height, or with 100, the whole sheet and the preview are as they were" {
+  story = each(Order {}, Order { height: 100 }).fill(Story("Ada Finch", 7))
+  expect digest(sheet.draw(story)) == "4fbf5b32e5caf728"
+  expect digest(preview.draw(story)) == "fcc1688649cfa348"
 }

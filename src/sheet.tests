@@ -1,4 +1,5 @@
 // These tests cut up the finished SVG, so they know nothing of how its lines were worked out.
+import ./order { Order }
 import ./sketch { Vec }
 
 fn printed_cuts(page: Str) -> List<Stroke> {
@@ -20,24 +21,34 @@ fn cell_at(at: Vec) -> Int {
   point.y * cells_per_mm / 100 * columns + point.x * cells_per_mm / 100
 }
 
+// The knife steps across and then down, so `lift` can't slip between the corners of its cells.
 fn Paper.cut(edit self, stroke: Stroke) {
+  var knife = stroke[0]
   for i in 1..stroke.size {
     step = stroke[i] - stroke[i - 1]
     count = (step.length() * 20).to_int_clamped(1, 10_000)
     for n in 0..=count {
-      @cells[cell_at(stroke[i - 1] + step * (F64(n) / F64(count)))] = cut_away
+      next = stroke[i - 1] + step * (F64(n) / F64(count))
+      @cells[cell_at(vec(next.x, knife.y))] = cut_away
+      @cells[cell_at(next)] = cut_away
+      knife = next
     }
   }
 }
 
-// Numbers the scrap that a cell is part of, and returns its size in cells.
+// Numbers the scrap that a cell is part of, and returns its size in cells. Cells that meet at a
+// corner are joined, as they are at the tip of a slanting notch.
 fn Paper.lift(edit self, start: Int) -> Int {
   var pending: List<Int> = [start], size = 0
   while pending.pop() is some(cell) {
     if @cells.get(cell) != uncut { continue }
     @cells[cell] = @scraps + 1
     size += 1
-    pending.extend([cell - 1, cell + 1, cell - columns, cell + columns])
+    for middle in [cell - columns, cell, cell + columns] {
+      for next in middle - 1..=middle + 1 {
+        if @cells.get(next) == uncut { pending.push(next) }
+      }
+    }
   }
 
   size
@@ -57,7 +68,7 @@ fn Paper.scrap_at(self, frame: Frame, at: Vec) -> Int { @cells[cell_at(frame.pla
 
 test "cutting frees the shop, the ticket, the counter and the basket's middle, and nothing else" {
   set_time_limit(120s)
-  story = Story("Ada", each(0..12))
+  story = Order { height: each(100, 60) }.fill(Story("Ada", each(0..12)))
   paper = cut_up(draw(story))
   shop = paper.scrap_at(place_of(:shop), vec(5, 50))
   counter = paper.scrap_at(place_of(:counter), vec(5, -5))
@@ -74,6 +85,11 @@ test "cutting frees the shop, the ticket, the counter and the basket's middle, a
 
   expect paper.scrap_at(ticket_place, vec(120, 50)) == ticket
   expect paper.scrap_at(place_of(:shop), story.customer.frame().place(vec(0, 40))) == shop
+}
+
+test "a slip of the knife that frees a crumb is seen, even if it runs from corner to corner" {
+  crumb = each("10,10 11,11 10,12 9,11 10,10", "10,10 11,10.4 10.2,11.3 10,10")
+  expect cut_up("<g id='cuts'><path d='M{crumb}'/>").scraps == 2
 }
 
 test "every cut is at least 7 mm from the edge of the paper" {

@@ -65,8 +65,8 @@ def draw(name, seed, *options):
     return open("sheet.svg", encoding="utf-8").read()
 
 
-def check(seed, *options):
-    draw("Ada Finch", seed, *options)
+def check(seed, *options, height=100):
+    draw("Ada Finch", seed, *options, "--height", str(height))
     path = xml.parse("sheet.svg").find(f"{SVG}g[@id='cuts']/{SVG}path").get("d")
     _, _, _, around, between_legs, basket = [
         [(float(x), float(y)) for x, y in re.findall(r"([\d.]+),([\d.]+)", cut)]
@@ -79,7 +79,7 @@ def check(seed, *options):
                 for x, y in points]
 
     shadow = points_in(around + between_legs[::-1])
-    assert len(shadow) > 1500
+    assert len(shadow) > 1500 * (height / 100) ** 2
     for error in [(0, 0), (1.5, 0), (-1.5, 0), (0, 1.5), (0, -1.5)]:
         assert max(seen_through(shadow, 0, error)) < 20, f"seed {seed}: the shadow isn't all dark"
         # Seams and nails are the darkest marks on the boards, and they're far lighter than slate.
@@ -164,6 +164,9 @@ if not shutil.which("chromium"):
 
 for seed in range(4):
     check(seed)
+
+check(7, height=60)
+check(4, "--build", "stout", height=75)
 
 PILED = "Ada" + "\u0308\u030a\u0316" * 120
 check(7, "--bought", "cake", "--build", "stout", "--why", f"{PILED} " * 12, "--note", PILED)
