@@ -18,7 +18,7 @@ Choose what matters, and the seed deals the rest. Read the story first, and then
     set -- "Ada Finch" 7 --bought cake --hat bun --build stout --outfit skirt \
       --coat violet --scarf white --skin peach --face spectacles \
       --note 'Happy birthday, Gran! It saved you a slice.' --why 'You are only seventy once.'
-    tmp/main "$@" --story        # fourteen lines of text, the last ten as their options take them
+    tmp/main "$@" --story        # fifteen lines of text, the last eleven as their options take them
     tmp/main "$@" -o gift.svg
 
 `--help` lists each option's words. A choice changes that thing and what follows from it: the purchase
@@ -39,6 +39,17 @@ character, even a curly “ or a long dash, puts that whole text in the viewer's
 
 A note that begins with exactly "Top shelf, out of the sun." or "Shares a shelf with a bishop's." has
 the shelves arranged to match. The truth of any other is your affair.
+
+## A shop for a child
+`--height` makes the customer smaller. It's a percentage of their grown-up height, from 60 to 100:
+
+    tmp/main "Wren Finch" 7 --height 65 --bought cake --hat bobble-hat --face freckles \
+      --note 'Happy birthday, Wren! It has grown an inch.' -o child.svg
+
+They're narrower to match, and their shadow follows them. The rest of the shop and all the writing keep
+their size and place. Card is no easier to cut for a child, so the heels stay 5 mm wide and the legs
+2 mm, which gives a small customer big shoes. An arm may be drawn a little smaller, to keep its shadow
+off the reason, or wave a little farther out, to clear a sou'wester.
 
 ## How thickness is reckoned
 Every crease is taken to be a sharp right angle in the middle of the card's thickness, and glue to take
@@ -74,10 +85,11 @@ tested, and so is that the ticket meets those tabs.
 Which names are accepted, and how they're drawn, is only tested.
 
 **Proved,** in src/order.stet, of the story: the purchase, hat, build, outfit, colors and face are as
-chosen, or else as dealt, and no mix of them is refused. No option changes the name, the seed, the
-ticket's number, the arms' poses, the pence lent over the price, or the number that the shelves and the
-floorboards are dealt from. Only a note can change how the shelves are arranged. Reading the options,
-the words of the note and the reason, and drawing the story are only tested.
+chosen, or else as dealt, the height is the percentage that was ordered, and no mix of them is refused.
+No option changes the name, the seed, the ticket's number, the arms' poses, the pence lent over the
+price, or the number that the shelves and the floorboards are dealt from. Only a note can change how the
+shelves are arranged. Reading the options, the words of the note and the reason, and drawing the story,
+with the customer at that height, are only tested.
 
 **Checked by the compiler:** the story and the drawing can't use a clock, the system's random numbers
 or a file, so they depend on the name, the seed and the choices alone.
@@ -99,10 +111,14 @@ or a file, so they depend on the name, the seed and the choices alone.
 - On awkward and generated names, the name and the note are on the ticket's exposed end, and the name
   changes nothing outside its two spaces. On one sheet, every line of writing stands out from its
   background.
+- On generated orders, a child is the grown-up's picture made smaller on the same spot, give or take
+  2.1 mm at the shoes and 1.8 mm elsewhere, and nothing else on the sheet changes but their shadow. In
+  one preview, the standing customer, the hole and the shadow are all as tall as was asked.
 
-**Tested for every customer,** apart from the sheet: two sound heels, cuts that never meet, no thin
-neck or sliver (but for tips under 6 mm long, such as a hat's brim), and a shadow that's all dark and
-doesn't cover the line beside it.
+**Tested for every grown-up, and for 84 children of each height,** apart from the sheet: the height to
+within 0.5 mm and the width to within 3 mm, two sound heels, legs 2 mm wide, cuts that never meet, no
+thin neck or sliver (but for tips under 6 mm long, such as a hat's brim), and a shadow that doesn't cover
+the line beside it. The shadow is all dark for every grown-up, and for generated children.
 
 **Tested on the drawn shelves,** for a thousand seeds and for generated names: what the note says of the
 shelves or the customer's hat is true, and there are eleven different owners and one marked place.
@@ -112,17 +128,18 @@ way of breaking it at spaces and hyphens allows, and breaks at a hyphen only if 
 
 **Tested on the drawn ticket,** for awkward and generated notes and reasons: the words are whole, in
 order and in their space, give or take 0.6 mm for a slant or an accent. Generated greetings are at least
-1.6 mm tall, and are refused only if no way of breaking them fits. For every customer, both spaces stay
-2.3 mm from both holes, all along the ticket's travel.
+1.6 mm tall, and are refused only if no way of breaking them fits. For those same grown-ups and
+children, both spaces stay 2.3 mm from both holes, all along the ticket's travel.
 
-**Tested on the command:** every word of every option, that a refusal prints and saves nothing, and, for
-three commands, that adding the story's lines as options draws the same file.
+**Tested on the command:** every word of every option, every height, that a refusal prints and saves
+nothing, and, for four commands, that adding the story's lines as options draws the same file.
 
 **Pinned,** in src/same_shop.tests: the stories of 502 names and seeds, the pictures of twelve, one for
-each purchase, and the back walls of sixteen more. A change to any of them fails a test.
+each purchase, the back walls of sixteen more, and one whole sheet and preview, with no height and with
+100. A change to any of them fails a test.
 
 **Tested on the built program:** an XML parser reads the sheet and the preview for awkward names, notes
-and reasons. If Chromium is installed, it draws five sheets to check the ink under the holes, and two
+and reasons. If Chromium is installed, it draws seven sheets to check the ink under the holes, and two
 more to check that a pile of accents stays in its space. It checks that the giver's words have capitals
 1.6 mm tall in its own font, that 160 names in mixed scripts read in the right order, and that a
 character that leaves no ink is refused as a name. It also prints a sheet on one page.
