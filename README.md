@@ -84,12 +84,16 @@ tested, and so is that the ticket meets those tabs.
 **Proved,** in src/story.stet: a name that's accepted has only characters that an SVG file can hold.
 Which names are accepted, and how they're drawn, is only tested.
 
-**Proved,** in src/order.stet, of the story: the purchase, hat, build, outfit, colors and face are as
-chosen, or else as dealt, the height is the percentage that was ordered, and no mix of them is refused.
-No option changes the name, the seed, the ticket's number, the arms' poses, the pence lent over the
-price, or the number that the shelves and the floorboards are dealt from. Only a note can change how the
-shelves are arranged. Reading the options, the words of the note and the reason, and drawing the story,
-with the customer at that height, are only tested.
+**Proved,** in src/order.stet, of how your choices change the story:
+- The purchase, hat, build, outfit, colors and face are the ones that you chose, or else the ones that
+  the seed dealt. The story records the height that you asked for. No mix of these is refused.
+- No choice changes the name, the seed, the ticket's number, the arms' poses, how much is lent over the
+  price, or the random number behind the shelves and the floorboards.
+- Only `--note` can change the rule for arranging the shelves.
+
+Those proofs stop at the story. That your options are read correctly, that the note and the reason say
+the right words, and that the drawing matches the story, with the customer at that height, are only
+tested.
 
 **Checked by the compiler:** the story and the drawing can't use a clock, the system's random numbers
 or a file, so they depend on the name, the seed and the choices alone.
@@ -141,8 +145,12 @@ each purchase, the back walls of sixteen more, and one whole sheet and preview, 
 **Tested on the built program:** an XML parser reads the sheet and the preview for awkward names, notes
 and reasons. If Chromium is installed, it draws seven sheets to check the ink under the holes, and two
 more to check that a pile of accents stays in its space. It checks that the giver's words have capitals
-1.6 mm tall in its own font, that 160 names in mixed scripts read in the right order, and that a
-character that leaves no ink is refused as a name. It also prints a sheet on one page.
+1.6 mm tall in its own font, that each line of 160 names in mixed scripts reads as it would by itself on
+a web page, and that a character that leaves no ink is refused as a name. It also prints a sheet on one
+page.
+
+If a name, note or reason mixes left-to-right and right-to-left writing, look at the ticket before you
+print it. A number or a punctuation mark at a line break can land on the wrong side (see REVIEWS.md).
 
 Nobody has built it from real card yet. Text that's set in the viewer's font looks only as good as
 that font, and a very long name is too small to read.
