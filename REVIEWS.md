@@ -55,3 +55,54 @@ These are gaps that README.md or NOTES.md names. I don't count them as bugs.
   short left the old file as it was.
 - A name of 130 KB, and 60,000 accents on one letter. Each took a second or less.
 - Every given case. All match, but for the two old stories that turns.jsonl replaces.
+
+## 2027-01-07, a second look, at f4ef048
+Two small bugs, in which the ticket doesn't keep the characters that were given. None in the model, the
+printing or the command line. The code is the same as at d5bb519, so the bug above is still open. The
+commands are for bash, in a UTF-8 locale.
+
+### Bug: a kanji in a Japanese name is swapped for another
+    tmp/main $'\uFA19田 花子' 7 -o kanda.svg
+
+- **Right:** the name begins with U+FA19, the old form of 神 that some families keep, with 示 as its left
+  half. Rule 7 says that whatever name I give is on the ticket, and NOTES.md lets only extra spaces and
+  the encoding of accents make no difference. Unicode counts the two forms as equivalent, but Japanese
+  Windows has a code for each, and they're drawn differently.
+- **Seen:** U+FA19 is nowhere in the file. The ticket, the caption, the title and `--story` all have the
+  ordinary U+795E, and the exit code is 0. I saw that in the file's text, since this machine has no
+  Japanese font.
+
+The variants of 塚 (U+FA10), 福 (U+FA1B) and 隆 (U+F9DC) are swapped too. So are all four in `--note` and
+`--why`, though NOTES.md says that the giver's words are never changed.
+
+### Bug: a no-break space becomes an ordinary one, which can reverse a number
+    tmp/main "Ada Finch" 7 --note $'10\u00A0000 נשיקות' -o kisses.svg
+
+- **Right:** the note says "10 000" kisses, by rule 10. Chromium shows "10 000" for the same text in a
+  `<p dir=auto>`. The space isn't an extra one: it's what holds the number together.
+- **Seen,** with the sheet open in Chromium: **"000 10"**, with exit code 0. Both halves are on one line,
+  so this isn't the earlier bug at a line break.
+
+Lines break at that space too. French puts one before a colon, and with
+`--note $'Bon anniversaire\u00A0: «\u00A0Mamie\u00A0»\u00A0!'` the third line begins with the colon.
+
+### For the owner to decide
+- **Should a short greeting be refused as too long?** README.md says that lines break only at spaces. So
+  `--note 'お誕生日おめでとう！'` ("Happy birthday!", ten characters) is refused, as are greetings in Chinese
+  and Thai, and `--why 'For my great-granddaughter.'`, though a name may break at its hyphen.
+- **Should a small child's shadow look more like them on the ticket?** Its 2 mm border doesn't shrink, so
+  at height 60 the legs, arms and hat run together when it's pulled out. The hole in the floor is sharp.
+
+### What I tried
+- Every customer that can be dealt or ordered, at every height: 38,745 sheets, measured on the printed
+  cuts. None was refused, and no cuts cross. The height is within 0.02 mm and the width within 0.9 mm.
+  Heels are 5 mm or more, necks and gaps 2 mm or more (tips aside), and the hole is 2.4 mm from the reason.
+- A ticket that twists in its sleeve, which the proofs leave out. Reckoned as stiff card, it's at most
+  1.3 mm out of place when pushed in, which the shadow's border covers. Pulled, it's at most 2.4 mm out,
+  and both holes are still 0.7 mm inside the right pictures.
+- Printing from Chromium on A4 and on US Letter. Each is one page at full size, and the A4 PDF looks right.
+- In Chromium, I looked at the previews of all twelve purchases, eight customers close up, and 18 tickets
+  with Czech, Vietnamese, Arabic, Russian, French, emoji and invisible characters.
+- README.md's counts of the characters that fit, on 100 pieces of English prose. They're about right.
+- About 60 odd command lines: seeds at and past both ends, names that look like options, missing values,
+  odd file names, a private file, and output that's full or closed.
