@@ -1,11 +1,5 @@
 # Notes
 
-## Open questions
-- May a small customer differ a little from an exact small copy? An exact one breaks rules 5 and 10: heels
-  3.3 mm wide, strips of card 1.4 mm wide, and a hand whose shadow covers the reason. I took the 3 mm
-  that the width may be out as leave to reshape just those parts (see the last lines below), so that no
-  height is refused and no writing moves.
-
 ## What must always hold
 1. I never see past the ticket. It fills the whole silhouette, and the basket, at both ends of its
    travel and all the way between, even if I cut a little crooked.
@@ -17,7 +11,7 @@
    No glue touches the ticket.
 5. No cut frees anything but the shop, the ticket, the counter and the scrap from the basket. The
    customer stays on by both heels, and has no part too thin to cut.
-6. The same name, seed and choices always give me the same shop.
+6. The same name, seed and choices always give me the same shop, in later versions too.
 7. Whatever name I give is on the ticket, and can't spoil the sheet. However it's broken, all of it is
    there, in order, and inside its space.
 8. What the broker's note says of the shelves or my hat is true of the shop that I fold.
@@ -31,7 +25,7 @@
 14. My customer is as tall as I asked, to within 0.5 mm, and narrower to match, to within 3 mm. Nothing
     changes but them and their shadow.
 15. With no height, or with 100, I get the sheet and the preview that I got before there was `--height`,
-    byte for byte.
+    byte for byte. Only the writing may differ, where it has a no-break space or is in the viewer's font.
 
 ## Other rules
 - A name is refused, with exit code 2, if it's blank or invisible, has a control character, or isn't

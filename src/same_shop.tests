@@ -8,7 +8,7 @@ import ./order { Order }
 import ./portrait { Looks }
 import ./preview
 import ./sheet
-import ./story { Story }
+import ./story { Name, Story }
 import ./walls
 
 fn digest(text: Str) -> Text { codec.hex(sha256.sha256(text)[..8]) }
@@ -104,4 +104,24 @@ test "with no height, or with 100, the whole sheet and the preview are as they w
   story = each(Order {}, Order { height: 100 }).fill(Story("Ada Finch", 7))
   expect digest(sheet.draw(story)) == "4fbf5b32e5caf728"
   expect digest(preview.draw(story)) == "fcc1688649cfa348"
+}
+
+test "a gift that's all in chalk keeps its sheet and its preview" {
+  story = Order {
+    note: "Happy birthday to our much-loved, well-travelled Gran!",
+    why: "A well-earned treat.",
+  }.fill(Story("Zoë Montgomery-Richardson", 7))
+
+  expect digest(sheet.draw(story)) == "3b0e68cdba921321"
+  expect digest(preview.draw(story)) == "a7b3b9c23e328cd1"
+}
+
+fn ticket_number_for(name: Name) -> Int { Story(name, 7).ticket_number }
+
+test ticket_number_for {
+  "Ada\u{a0}Finch"   => 8858
+  "Ada\u{2007}Finch" => 8858
+  "Ada\u{202f}Finch" => 8858
+  "\u{795e}田 花子"  => 9539
+  "\u{fa19}田 花子"  => 9539
 }
