@@ -302,3 +302,21 @@ test "the help gives the range of heights, and so does the refusal of any other"
     }
   })
 }
+
+// Returns the story of Ada Finch 7, with another note.
+fn story_with(note: Str) -> Text {
+  run_command("'Ada Finch' 7 --story").stdout
+    .replace("Top shelf, out of the sun. Very small and quiet at noon.", note)
+}
+
+test "a lone no-break space is kept, and other runs of spaces are tidied" with scenarios {
+  with_tool(() => {
+    expect run_command("'Ada Finch' 7 --note '10\u{a0}000 נשיקות' --story")
+      == CommandResult { stdout: story_with("10\u{a0}000 נשיקות") }
+
+    note = "Bon \u{a0}anniversaire\u{202f}! Zoe\u{308}\u{a0}"
+    story = story_with("Bon anniversaire\u{202f}! Zoë").replace("Ada Finch", "Ada\u{a0}Finch")
+    expect run_command("'\u{a0}Ada\u{a0}Finch' 7 --note '{note}' --story")
+      == CommandResult { stdout: story }
+  })
+}
