@@ -12,7 +12,7 @@ import ./ticket
 pub const name_space = on_ticket.stroke("95,26.8 120,26.8 120,38.7 95,38.7")
 
 // Returns the name's lines, from the top down.
-fn lines_of(name: Name) -> List<Mark> {
+pub fn lines_of(name: Name) -> List<Mark> {
   Printout(svg.placed(on_ticket, ticket.draw(Story(name, 7))).xml()).marks
     .filter(mark => mark.words != "" and mark.points().all(at => is_inside(at, name_space)))
 }

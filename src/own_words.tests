@@ -15,7 +15,7 @@ import ./svg
 import ./ticket
 
 // These are the spaces and sizes that the broker's note and the reason have always had.
-table Slot | center: Vec      | width: F64 | height: F64 | largest: F64 {
+pub table Slot | center: Vec      | width: F64 | height: F64 | largest: F64 {
   note     | vec(107.5, 58.2) | 22.5       | 30          | 2.8
   why      | vec(79, 56.6)    | 17         | 12          | 2
 }
@@ -45,6 +45,11 @@ fn Slot.story(self, text: Text) -> Story {
 
 fn Slot.lines(self, story: Story) -> List<Mark> {
   Printout(svg.placed(on_ticket, ticket.draw(story)).xml()).marks.filter(mark => @has_line(mark))
+}
+
+// Returns none if the words are refused as too long.
+pub fn Slot.lines_for(self, text: Text) -> List<Mark>? {
+  @lines(@story(text) catch Refusal { fault: :too_long, .. } { return none })
 }
 
 // Returns the lines that some words are written in, having checked them.
