@@ -31,6 +31,10 @@
 - A name is refused, with exit code 2, if it's blank or invisible, has a control character, or isn't
   UTF-8. A file that can't be saved gives exit code 1.
 - Extra spaces in a name, and how its accents are encoded, make no difference. Capitals do.
+- A lone no-break space (U+00A0, U+2007 or U+202F) between two other characters is kept, and no line
+  breaks there. It takes the room of an ordinary space, and never puts a text into the font. It deals
+  the same shop as an ordinary one, and arranges the same shelves. Any other run of spaces becomes one
+  ordinary space, and those at either end go.
 - A name has no limit on its length. A long one is written smaller, until it fits.
 - A name breaks at spaces. If that makes it larger, it also breaks after a hyphen ("-") that has a
   letter on each side, on the ticket and in the caption. An accent or a vowel sign counts as part of

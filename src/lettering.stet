@@ -13,11 +13,18 @@ const slant: F64 = 0.1
 const line_spacing: F64 = 1.65
 const overhang: F64 = 0.6  // An ordinary accent may go this many millimeters outside its space.
 
+// What's set aside in a font for a narrow character and for a space, at a size of 1.
+const font_column: F64 = 0.75
+const font_gap: F64 = 0.4
+
 // A font's size is given in tenths of the writing's.
 const usual_font_size: F64 = 13
 
 // The capitals of the common sans-serif fonts are from this share of the font's size up to 0.73.
 const shortest_capital: F64 = 0.68
+
+// Such a space is part of a word, so no line breaks at it.
+pub fn is_no_break_space(c: Char) -> Bool { c is '\u{a0}' | '\u{2007}' | '\u{202f}' }
 
 // A line of writing, at the alphabet's own size.
 type Writing { strokes: List<Stroke>, width: F64 }
@@ -28,8 +35,9 @@ fn handwritten(text: Str) -> Writing? {
   var accent_at: Frame? = none
   letters = unicode.nfd(text).char_list()
   for i, c in letters {
-    if c == ' ' {
+    if c == ' ' or is_no_break_space(c) {
       x += word_gap
+      accent_at = none
     } else if glyphs.accent_for(c) is some(accent) {
       strokes.append((try accent_at.take()).strokes(accent))
     } else {
@@ -96,6 +104,11 @@ type Passage {
   font_size: F64 = usual_font_size,
 }
 
+fn estimated_width(word: Str) -> F64 {
+  gaps = word.char_list().count(is_no_break_space)
+  F64(max(unicode.display_width(word) - gaps, 1)) * font_column + F64(gaps) * font_gap
+}
+
 // With `at_hyphens`, each barrel of a double-barreled word is measured as a word of its own.
 fn measure(text: Str, at_hyphens: Bool = false) -> Passage {
   var words = List<Run>()
@@ -119,11 +132,9 @@ fn measure(text: Str, at_hyphens: Bool = false) -> Passage {
     }
   }
 
-  estimated =
-    words.map(word => Run { ..word, width: F64(max(unicode.display_width(word.text), 1)) * 0.75 })
   Passage {
-    words: estimated,
-    gap: 0.4,
+    words: words.map(word => Run { ..word, width: estimated_width(word.text) }),
+    gap: font_gap,
     gap_after_hyphen: 0,
     is_handwritten: false,
     direction: direction_of(text),

@@ -16,8 +16,8 @@ import ./ticket
 
 // These are the spaces and sizes that the broker's note and the reason have always had.
 pub table Slot | center: Vec      | width: F64 | height: F64 | largest: F64 {
-  note     | vec(107.5, 58.2) | 22.5       | 30          | 2.8
-  why      | vec(79, 56.6)    | 17         | 12          | 2
+  note         | vec(107.5, 58.2) | 22.5       | 30          | 2.8
+  why          | vec(79, 56.6)    | 17         | 12          | 2
 }
 
 // Returns the edge of the space, in the ticket's own measurements.

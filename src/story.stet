@@ -3,6 +3,7 @@ import random
 import system
 import unicode
 import ./customer { Customer, Hat, pick }
+import ./lettering
 import ./needs { Need }
 import ./portrait { Looks }
 import ./shelves { Shelving }
@@ -39,8 +40,32 @@ fn is_allowed_in_name(c: Char) -> Bool {
   Int(c) is not 0..=0x1f | 0x7f..=0x9f | 0x2028 | 0x2029 | 0xfffe | 0xffff
 }
 
-// Removes extra spaces, and any difference in how accents are encoded.
-pub fn tidied(text: Str) -> Text { unicode.words(unicode.nfc(text)).join(" ") }
+// Removes extra spaces, and any difference in how accents are encoded. A lone no-break space isn't
+// an extra one.
+pub fn tidied(text: Str) -> Text {
+  var kept = "", spaces = List<Char>()
+  for c in unicode.trim(unicode.nfc(text)).chars {
+    if c.is_space() {
+      spaces.push(c)
+      continue
+    }
+
+    match spaces {
+      [] => {}
+      [space] if lettering.is_no_break_space(space) => kept.push_char(space)
+      else => kept.push(' ')
+    }
+
+    spaces.clear()
+    kept.push_char(c)
+  }
+
+  kept
+}
+
+// Texts that are the same in this form have the same effect on the shop. Changing it would give
+// some people a different one.
+fn plain(text: Str) -> Text { unicode.words(unicode.nfc(text)).join(" ") }
 
 pub data Story {
   name: Text,
@@ -74,8 +99,9 @@ const lodgings: List<(Text, Shelving)> = [
 
 // Returns none unless a note begins with one of the broker's sentences about the shelves.
 pub fn shelving_in(note: Str) -> Shelving? {
+  words = plain(note)
   lodgings
-    .first_where(((lodging, shelving)) => shelving != :anywhere and note.starts_with(lodging))
+    .first_where(((lodging, shelving)) => shelving != :anywhere and words.starts_with(lodging))
     .map(found => found.1)
 }
 
@@ -107,7 +133,7 @@ table known_by(hat: Hat) -> Str {
 // This and the drawing use no port, so that nothing but the command line can change a shop.
 pub fn Story.new(given_name: Name, seed: Int) -> Story uses nothing {
   name = tidied(given_name)
-  var rng = random.stream(hash(name), seed)
+  var rng = random.stream(hash(plain(name)), seed)
 
   // These are picked in a fixed order, since any other would give everyone a different shop.
   need = pick(edit rng, Need.all)

@@ -13,7 +13,8 @@ def run(name, *options):
 
 for name in [
     "Ada Finch", "-o", "<b>&amp; 'x' \"y\" ]]>", "</title><script>alert(1)</script>", "<!-- <?xml",
-    "{name} %s \\", "影 \U0001f3a9", "\u05e6\u05dc \u202e", "Ada\ufffd\ufeff\ufdd0\U0010ffff",
+    "{name} %s \\", "Ada\u00a0Finch", "10\u202f000 \u05e6\u05dc",
+    "影 \U0001f3a9", "\u05e6\u05dc \u202e", "Ada\ufffd\ufeff\ufdd0\U0010ffff",
 ]:
     for options in [(), ("--preview",)]:
         drawn = run(name, *options)
