@@ -320,3 +320,32 @@ test "a lone no-break space is kept, and other runs of spaces are tidied" with s
       == CommandResult { stdout: story }
   })
 }
+
+test "a family's kanji is kept, and deals the shop that its ordinary form does" with scenarios {
+  story = """
+    name: \u{fa19}田 花子
+    seed: 7
+    ticket: 9539
+    lent: 20s 3d
+    bought: ring
+    why: \u{fa10}\u{fa1b}\u{f9dc}
+    note: Shares a shelf with a bishop's. Very small and quiet at noon.
+    hat: flat-cap
+    build: middling
+    outfit: skirt
+    coat: violet
+    scarf: white
+    skin: peach
+    face: freckles
+    height: 100
+
+    """
+  command = "'\u{fa19}田 花子' 7 --why '\u{fa10}\u{fa1b}\u{f9dc}'"
+  with_tool(() => {
+    expect run_command("{command} --story") == CommandResult { stdout: story }
+    for picture in [run_command(command).stdout, run_command("{command} --preview").stdout] {
+      expect picture.contains("\u{fa19}田") and not picture.contains("\u{795e}")
+      expect picture.contains(">\u{fa10}\u{fa1b}\u{f9dc}</text>")
+    }
+  })
+}
