@@ -1,8 +1,9 @@
 // Rules 7 and 10: my name and my words keep the characters that I gave.
+import unicode
 import ./hyphens { lines_of }
 import ./order { Order }
 import ./own_words { Slot }
-import ./story { Story }
+import ./story { Story, tidied }
 
 table Blank   | spelling: Str | is_no_break: Bool {
   ordinary    | " "           | false
@@ -71,4 +72,40 @@ test "words that only fit if they're broken at a no-break space are refused" {
 test "a note arranges the shelves whichever spaces it has" {
   story = Order { note: "Top\u{a0}shelf, out of the sun." }.fill(Story("Ada Finch", 10))
   expect story.shelving == :top_shelf
+}
+
+// Unicode has two codes for each of these signs, such as the ohm and omega, and they're drawn
+// alike.
+const duplicates = "\u{374}\u{37e}\u{387}\u{1fbe}\u{1fef}\u{1ffd}\u{2126}\u{212a}\u{2329}\u{232a}"
+
+test "every character is kept, unless it's a space, a duplicate sign or an encoding of accents" {
+  set_time_limit(120s)
+  for code in 0..0x110000 {
+    c = Char.of(u32(code)) else continue
+    has_accent =
+      unicode.nfd("{c}").char_list().any(part => unicode.category(part).label.starts_with("M"))
+    if not (c.is_space() or has_accent or duplicates.char_list().has(c)) {
+      expect tidied("{c}") == "{c}"
+    }
+  }
+}
+
+table Sign | given: Str         | kept: Str {
+  kanji    | "\u{795e}"         | "\u{795e}"
+  variant  | "\u{fa19}"         | "\u{fa19}"
+  rare     | "\u{2f800}"        | "\u{2f800}"
+  accented | "\u{fa10}\u{301}"  | "\u{fa10}\u{301}"
+  whole    | "\u{1ec7}"         | "\u{1ec7}"
+  in_parts | "e\u{302}\u{323}"  | "\u{1ec7}"
+  voiced   | "\u{304b}\u{3099}" | "\u{304c}"
+}
+
+type Signs = List<Sign> where 1 <= it.size <= 6
+
+test "a kanji is kept among accents, however those are encoded" (signs: Signs) {
+  given = signs.map(sign => sign.given).join("")
+  kept = signs.map(sign => sign.kept).join("")
+  story = Order { note: given, why: given }.fill(Story(given, 7))
+  expect story.name == kept and story.note == kept and story.reason == kept
+  expect Story(given, 7) == Story { ..Story(unicode.nfc(given), 7), name: kept }
 }
