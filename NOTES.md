@@ -35,6 +35,8 @@
   breaks there. It takes the room of an ordinary space, and never puts a text into the font. It deals
   the same shop as an ordinary one, and arranges the same shelves. Any other run of spaces becomes one
   ordinary space, and those at either end go.
+- A CJK compatibility ideograph, such as U+FA19, stays as it's given, but deals the same shop as its
+  ordinary form. A sign that Unicode has twice, such as the ohm and omega, takes its usual code.
 - A name has no limit on its length. A long one is written smaller, until it fits.
 - A name breaks at spaces. If that makes it larger, it also breaks after a hyphen ("-") that has a
   letter on each side, on the ticket and in the caption. An accent or a vowel sign counts as part of
@@ -64,8 +66,8 @@
 - A chosen purchase brings its picture, label, reason and price. The loan is that price, plus as many
   pence as the dealt loan was over its own.
 - The broker's "your hat" or "your scarf" follows the chosen hat. The giver's words are never changed.
-- `--note` and `--why` follow a name's rules for what's refused, extra spaces, accents, the viewer's
-  font and direction. Each is in chalk or in the font by itself, and breaks only at spaces.
+- `--note` and `--why` follow a name's rules for what's refused, spaces, accents, ideographs, the
+  viewer's font and direction. Each is in chalk or in the font by itself, and breaks only at spaces.
 - Each has the space and size of the writing that it replaces, and shrinks to fit. If it can't fit with
   capitals 1.6 mm tall, it's refused, with the option's name and "too long".
 - A font's capitals are shorter than chalk's. So near 1.6 mm, the giver's words are set in a font up to

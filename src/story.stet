@@ -44,7 +44,7 @@ fn is_allowed_in_name(c: Char) -> Bool {
 // an extra one.
 pub fn tidied(text: Str) -> Text {
   var kept = "", spaces = List<Char>()
-  for c in unicode.trim(unicode.nfc(text)).chars {
+  for c in composed(unicode.trim(text)).chars {
     if c.is_space() {
       spaces.push(c)
       continue
@@ -61,6 +61,22 @@ pub fn tidied(text: Str) -> Text {
   }
 
   kept
+}
+
+// This is NFC, but for the CJK compatibility ideographs. NFC swaps those for their ordinary forms,
+// which are drawn differently. No accent joins one, so the text between them can be done apart.
+fn composed(text: Str) -> Text {
+  var done = "", pending = ""
+  for c in text.chars {
+    if Int(c) is 0xf900..=0xfaff | 0x2f800..=0x2fa1f {
+      done.add("{unicode.nfc(pending)}{c}")
+      pending.clear()
+    } else {
+      pending.push_char(c)
+    }
+  }
+
+  done + unicode.nfc(pending)
 }
 
 // Texts that are the same in this form have the same effect on the shop. Changing it would give
