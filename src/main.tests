@@ -349,3 +349,13 @@ test "a family's kanji is kept, and deals the shop that its ordinary form does" 
     }
   })
 }
+
+test "a reason may break at a hyphen, but one long word is still refused" with scenarios {
+  with_tool(() => {
+    story = run_command("'Ada Finch' 7 --story").stdout
+      .replace("The comet will not wait.", "For my great-grandmother.")
+    expect run_command("'Ada Finch' 7 --why 'For my great-grandmother.' --story")
+      == CommandResult { stdout: story }
+    expect refusal_of("'Ada Finch' 7 --why 'For my greatgreatgrandmother.'").contains("too long")
+  })
+}

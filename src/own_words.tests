@@ -141,6 +141,17 @@ test size_for {
   :why, "Hmmmmmmmmmma"               => "too long"
 }
 
+fn breaks_for(slot: Slot, words: Text) -> List<Text>? {
+  (try slot.lines_for(words)).map(line => line.words)
+}
+
+test breaks_for {
+  :why, "For my great-grandmother."       => ["For my great-", "grandmother."]
+  :why, "For my greatgreatgrandmother."   => none
+  :why, "For my great-\u{a0}grandmother." => none
+  :why, "For my much-loved Gran."         => ["For my", "much-loved", "Gran."]
+}
+
 test "a note in the viewer's font leaves the name and the reason in chalk" {
   marks = Printout(sheet.draw(Slot.note.story("  Tillykke,   Søren <3 "))).marks
   expect marks.filter(mark => mark.kind == :font).map(mark => mark.words).join(" ")
