@@ -3,7 +3,7 @@
 import ./chalk { Chalk }
 import ./customer { customers_at }
 import ./holes
-import ./hyphens { size_of }
+import ./hyphens { size_of, spells }
 import ./lettering
 import ./order { Order, Refusal }
 import ./printout { Mark, Printout, is_inside, on_ticket }
@@ -55,7 +55,7 @@ pub fn Slot.lines_for(self, text: Text) -> List<Mark>? {
 // Returns the lines that some words are written in, having checked them.
 fn Slot.checked_lines(self, words: Text) -> List<Mark> {
   lines = @lines(@story(words))
-  expect lines.map(line => line.words).join(" ") == words
+  expect spells(lines.map(line => line.words), words)
   for line in lines {
     expect line.clips.all(clip => line.points().all(at => is_inside(at, clip[0])))
     if line.kind == :font { expect line.clips.any(clip => @has(clip.flatten())) }
@@ -78,17 +78,17 @@ table Word | spelling: Str {
 
 type Words = List<Word> where 1 <= it.size <= 30
 
-// Returns the fewest lines that any way of breaking at spaces needs, or none if a word is too wide.
-fn fewest_lines(words: [Text], size: F64, width: F64) -> Int? {
-  var fewest: List<Int> = [0]
-  for end in 1..=words.size {
+// Whether any way of breaking between the pieces fits, at 1.6 mm. A piece keeps its last space.
+fn Slot.has_room_for(self, pieces: [Text]) -> Bool {
+  var fewest_lines: List<Int> = [0]
+  for end in 1..=pieces.size {
     starts = List
       .filled_by(end, start => start)
-      .filter(start => lettering.width_of(words[start..end].join(" ")) * size <= width)
-    fewest.push(1 + (try starts.map(start => fewest[start]).min()))
+      .filter(start => lettering.width_of(pieces[start..end].join("")) * 1.6 <= @width)
+    fewest_lines.push(1 + (starts.map(start => fewest_lines[start]).min() else return false))
   }
 
-  fewest.last()
+  F64(fewest_lines[pieces.size]) * 1.6 * 1.65 <= @height
 }
 
 test "a greeting is written at least 1.6 mm tall, and only refused if it can't be" (
@@ -98,11 +98,16 @@ test "a greeting is written at least 1.6 mm tall, and only refused if it can't b
 ) {
   set_time_limit(120s)
   words: List<Text> = parts.flat_map(part => part.spelling.words()
-    .map(word => if is_in_font { "ø{word}" } else { "{word}" }))
+    .map(word => if is_in_font { "ø{word.replace("-", "-ø")}" } else { "{word}" }))
   text = words.join(" ")
-  if fewest_lines(words, 1.6, slot.width) is some(count)
-      and F64(count) * 1.6 * 1.65 <= slot.height {
+  spaced: List<Text> = words.map(word => "{word} ")
+
+  // Every hyphen in these words is between letters.
+  barrels: List<Text> =
+    spaced.flat_map(word => word.replace("-", "-|").split('|').map(barrel => "{barrel}"))
+  if slot.has_room_for(barrels) {
     lines = slot.checked_lines(text)
+    if slot.has_room_for(spaced) { expect lines.map(line => line.words).join(" ") == text }
     expect lines.all(line => (line.kind == :font) == is_in_font)
 
     // Ink is placed to 0.01 mm, so the longest line gives the best measure.
