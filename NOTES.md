@@ -40,7 +40,7 @@
 - A name has no limit on its length. A long one is written smaller, until it fits.
 - A name breaks at spaces. If that makes it larger, it also breaks after a hyphen ("-") that has a
   letter on each side, on the ticket and in the caption. An accent or a vowel sign counts as part of
-  its letter. No other dash breaks, and no other writing breaks at a hyphen.
+  its letter. No other dash breaks.
 - A name with a character that the chalk alphabet lacks is set in the viewer's own font. Accents that
   pile up past the name's space are cut off there.
 - A name runs the way that its first letter does, so a Hebrew or Arabic one reads from right to left.
@@ -67,7 +67,9 @@
   pence as the dealt loan was over its own.
 - The broker's "your hat" or "your scarf" follows the chosen hat. The giver's words are never changed.
 - `--note` and `--why` follow a name's rules for what's refused, spaces, accents, ideographs, the
-  viewer's font and direction. Each is in chalk or in the font by itself, and breaks only at spaces.
+  viewer's font and direction. Each is in chalk or in the font by itself.
+- Each breaks at spaces. Only if it can't fit that way does it also break after the hyphens where a name
+  may, and then it's written as large as those breaks allow.
 - Each has the space and size of the writing that it replaces, and shrinks to fit. If it can't fit with
   capitals 1.6 mm tall, it's refused, with the option's name and "too long".
 - A font's capitals are shorter than chalk's. So near 1.6 mm, the giver's words are set in a font up to

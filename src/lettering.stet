@@ -262,14 +262,24 @@ fn fence(frame: Frame, width: F64, height: F64) -> List<Stroke> {
 // A place for writing that has to stay large enough to read.
 pub data Space { width: F64, height: F64, largest: F64, smallest: F64 }
 
-pub fn Space.holds(self, text: Str) -> Bool { measure(text).fits(@smallest, @width, @height) }
+// Returns none if the text is too long. It's only broken at hyphens if it can't fit otherwise.
+fn Space.passage_for(self, text: Str) -> Passage? {
+  for at_hyphens in [false, true] {
+    passage = measure(text, at_hyphens)
+    if passage.fits(@smallest, @width, @height) { return passage }
+  }
+
+  none
+}
+
+pub fn Space.holds(self, text: Str) -> Bool { @passage_for(text) is not none }
 
 // Like `paragraph`, for text that someone else may have chosen. Only a font's ink can stray, so
 // chalk has no fence.
 pub fn Space.write(self, id: Literal, frame: Frame, text: Str, color: Chalk) -> Html {
   require @holds(text)
 
-  var passage = measure(text)
+  var passage = @passage_for(text) else panic("the space holds it")
 
   // The sizes that are tried may step past the smallest, which is known to fit.
   size = max(passage.fit(@largest, @width, @height), @smallest)

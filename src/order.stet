@@ -23,7 +23,7 @@ pub data Order {
 
 pub table Fault | message: LogLine {
   unwritable    | "must be one line of UTF-8 text, and not blank"
-  too_long      | "too long to fit on the ticket, where lines break only at spaces"
+  too_long      | "too long to fit on the ticket, where lines break only at spaces and hyphens"
 }
 
 pub data Refusal { option: Text, fault: Fault }
