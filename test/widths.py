@@ -1,0 +1,70 @@
+#!/usr/bin/env python3
+"""Asks Chromium how wide each line in a font is drawn, and how wide it would be by itself."""
+import html
+import json
+import os
+import re
+import shutil
+import subprocess
+import sys
+import xml.etree.ElementTree as xml
+
+SVG = "{http://www.w3.org/2000/svg}"
+ROOM = {"name": 23, "caption": 88, "note": 22.5, "reason": 17}
+SCRIPT = """
+const pen = document.createElement("canvas").getContext("2d");
+function widthOf(line, family) {
+  pen.font = `1000px ${family}`;
+  return pen.measureText(line).width / 1000;
+}
+
+const family = "Arial, 'Liberation Sans'";
+const hasFont = widthOf("il", family + ", monospace") != widthOf("il", "monospace");
+document.body.textContent = JSON.stringify(hasFont ? lines.map(line => widthOf(line, family)) : null);
+"""
+
+
+def skip(why):
+    open(os.environ["SKIP_FILE"], "w").write(why)
+    sys.exit(0)
+
+
+def lines_of(name, *options):
+    """Returns each line in a font, with its room, its drawn width and its font's size, in mm."""
+    sheet = xml.fromstring(subprocess.check_output([os.environ["PROGRAM"], *options, "--", name, "7"]))
+    lines = []
+    for space, room in ROOM.items():
+        for group in sheet.findall(f".//{SVG}g[@clip-path='url(#{space})']/{SVG}g[@transform]"):
+            scale, text = float(group.get("transform")[len("matrix("):].split()[0]), group[0]
+            drawn, size = float(text.get("textLength")), float(text.get("font-size"))
+            lines.append((text.text, room, drawn * scale, size * scale))
+    assert lines, f"{name!a} {options!a} has nothing in a font"
+    return lines
+
+
+def check(lines):
+    """Each line is within 15% of its own width, or else has all the room that there is."""
+    with open("widths.html", "w") as page:
+        texts = json.dumps([line[0] for line in lines]).replace("<", "\\u003c")
+        page.write(f"<body><script>const lines = {texts};{SCRIPT}</script>")
+    shown = subprocess.run(
+        ["chromium", "--headless", "--no-sandbox", "--disable-gpu", "--user-data-dir=profile",
+         "--dump-dom", "file://" + os.path.abspath("widths.html")],
+        check=True, capture_output=True, timeout=120).stdout.decode()
+    widths = json.loads(html.unescape(re.search(r"<body>(.*?)</body>", shown, re.S)[1]))
+    if widths is None:
+        skip("neither Arial nor Liberation Sans is installed")
+
+    wrong = []
+    for (text, room, drawn, size), width in zip(lines, widths, strict=True):
+        share = drawn / (width * size)
+        is_squeezed_to_fit = share < 1 and drawn > room - 0.05
+        if drawn > room + 0.05 or not (0.85 <= share <= 1.15 or is_squeezed_to_fit):
+            wrong.append(f"{text!a} is {share:.0%} of its width")
+    assert not wrong, f"{len(wrong)} of {len(lines)} lines are out of shape: {wrong[:5]}"
+
+
+if not shutil.which("chromium"):
+    skip("Chromium isn't installed")
+
+check(lines_of("François Lilli", "--note", "“It is ill”"))
