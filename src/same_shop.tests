@@ -116,6 +116,11 @@ test "a gift that's all in chalk keeps its sheet and its preview" {
   expect digest(preview.draw(story)) == "a7b3b9c23e328cd1"
 }
 
+test "so does a gift whose lines are each in one other script" {
+  story = Order { note: "מזל טוב, סבתא!", why: "花子 影" }.fill(Story("Анна Тень", 7))
+  expect digest(sheet.draw(story)) == "0cb4da8aaf142fc6"
+}
+
 fn ticket_number_for(name: Name) -> Int { Story(name, 7).ticket_number }
 
 test ticket_number_for {

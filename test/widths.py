@@ -3,6 +3,7 @@
 import html
 import json
 import os
+import random
 import re
 import shutil
 import subprocess
@@ -68,3 +69,35 @@ if not shutil.which("chromium"):
     skip("Chromium isn't installed")
 
 check(lines_of("François Lilli", "--note", "“It is ill”"))
+
+# These are the Latin letters, the digits and the punctuation that every version of the fonts has.
+CODES = [(0x21, 0x7e), (0xa1, 0xac), (0xae, 0x17f), (0x218, 0x21b), (0x1e80, 0x1e85),
+         (0x2013, 0x2015), (0x2017, 0x201e), (0x2020, 0x2022), (0x2039, 0x203a)]
+SIGNS = [chr(code) for low, high in CODES for code in range(low, high + 1)] + list("…‰′″€ﬁﬂ")
+KERNED = ["P.", "Y,", "T.", "AYAYA", "LTLT", "1111111", "A A A", "r.r.", "L’A"]
+OTHERS = ["Nguyễn", "Thị", "Phương", "Ọlá", "Əliyev", "Kɔfi", "Liliʻu", "Lǐ", "i\u00a0i\u202f!", "l\u00adl"]
+
+
+def alone(word):
+    """Returns a text in the font, whose first line is just this word."""
+    return word + " " + "ø" * 12
+
+
+chance = random.Random(1)
+
+
+def phrase(words):
+    pool = chance.choice([SIGNS, "iljtfr.,’1", "MWmw@Œ—", "abcdefghijklmnopqrstuvwxyz"])
+    return "“" + " ".join("".join(chance.choices(pool, k=chance.randint(1, 7))) for _ in range(words))
+
+
+lines = []
+for word in [sign * 3 for sign in SIGNS] + KERNED + OTHERS:
+    lines += lines_of(alone(word))
+for n in range(100):
+    lines += lines_of(phrase(1 + n % 6), "--note", phrase(1 + n % 11), "--why", phrase(1 + n % 4))
+
+# Near 1.6 mm, the giver's words are in a taller font, which is wider too.
+for n in range(10, 19):
+    lines += lines_of("Ada", "--note", "ł" * n + " Lilli " + "ø" * n, "--why", "ĭ" * (n - 4))
+check(lines)
