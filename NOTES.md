@@ -43,6 +43,9 @@
   its letter. No other dash breaks.
 - A name with a character that the chalk alphabet lacks is set in the viewer's own font. Accents that
   pile up past the name's space are cut off there.
+- In the font, a line of Latin letters, digits and punctuation is within 15% of its own width in Arial
+  or Liberation Sans. It's only squeezed more if it then fills its space. That has no effect on its
+  height or its breaks, which go by a count of its characters.
 - A name runs the way that its first letter does, so a Hebrew or Arabic one reads from right to left.
 - The caption in the waste paper gives the seed, and then the name.
 - A tab is glued on its tinted side, unless its label or the directions say otherwise (A, B and C).

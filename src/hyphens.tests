@@ -17,8 +17,9 @@ pub fn lines_of(name: Name) -> List<Mark> {
     .filter(mark => mark.words != "" and mark.points().all(at => is_inside(at, name_space)))
 }
 
-// Returns the height of a capital, by comparing the line's ink with that of a large copy.
+// Returns the height of a capital. A chalk line's ink is compared with that of a large copy.
 pub fn size_of(line: Mark) -> F64 {
+  if line.kind == :font { return line.size }
   [large] = Printout(lettering.write(Frame { origin: vec(0, 0) }, line.words, 100).xml()).marks
     else panic("expected one line")
   (low, high) = bounds(line.points(), 0)

@@ -2,6 +2,7 @@
 import markup
 import unicode
 import ./chalk { Chalk }
+import ./font
 import ./glyphs
 import ./sketch { Frame, Stroke, vec }
 import ./svg
@@ -94,7 +95,7 @@ fn direction_of(text: Str) -> Direction {
 }
 
 // Text that has been measured, a word at a time. If any of it is outside the alphabet, it's all set
-// in a font, which is made to fit an estimate of its width.
+// in a font, and its size and breaks go by an estimate of its width.
 type Passage {
   words: List<Run>,
   gap: F64,
@@ -169,6 +170,18 @@ fn Passage.fit(self, largest: F64, width: F64, height: F64) -> F64 {
   size
 }
 
+// Returns the lines as they're to be drawn. One in a font has its own width if that's known, and is
+// only squeezed if there's no room for it.
+fn Passage.drawn_lines(self, size: F64, width: F64) -> List<Run> {
+  lines = @lines(size, width)
+  if @is_handwritten { return lines }
+  em = @font_size / 10
+  lines.map(line => {
+    own_width = font.width_of(line.text, font_column / em) else return line
+    Run { ..line, width: min(own_width * em, width / size) }
+  })
+}
+
 fn Passage.write(self, frame: Frame, line: Run, size: F64, color: Chalk) -> Html {
   if not @is_handwritten { return @typeset(frame, line, size, color) }
   writing = handwritten(line.text) else panic("the words were measured in this alphabet")
@@ -191,13 +204,13 @@ fn Passage.typeset(self, frame: Frame, line: Run, size: F64, color: Chalk) -> Ht
 // Writes one line, starting at the frame's origin.
 pub fn write(frame: Frame, text: Str, size: F64, color: Chalk = :white) -> Html {
   passage = measure(text)
-  "{passage.lines(size, F64.infinity()).map(line => passage.write(frame, line, size, color))}"
+  "{passage.drawn_lines(size, F64.infinity()).map(line => passage.write(frame, line, size, color))}"
 }
 
 // Writes one line, centered on the frame's origin.
 pub fn centered(frame: Frame, text: Str, size: F64, color: Chalk = :white) -> Html {
   passage = measure(text)
-  marks = passage.lines(size, F64.infinity())
+  marks = passage.drawn_lines(size, F64.infinity())
     .map(line => passage.write(frame.moved(-line.width * size / 2, 0), line, size, color))
   "{marks}"
 }
@@ -220,7 +233,7 @@ pub fn paragraph(
 }
 
 fn Passage.write_lines(self, frame: Frame, size: F64, width: F64, color: Chalk) -> Html {
-  lines = @lines(size, width)
+  lines = @drawn_lines(size, width)
   var marks = List<Html>()
   for row, line in lines {
     baseline = (F64(lines.size) / 2 - F64(row)) * line_spacing - 1.25

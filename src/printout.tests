@@ -17,6 +17,7 @@ pub data Mark {
   dashes: List<F64> = [],
   opacity: F64 = 1,
   words: Text = "",  // This is empty unless the mark is writing.
+  size: F64 = 0,     // This is only known for text in a font, which is drawn at ten times its size.
   layer: Text = "",
   clips: List<List<Stroke>> = [],
 }
@@ -147,6 +148,7 @@ fn Group.text(self, tag: Tag) -> Mark {
     strokes: [baseline],
     color: tag.value("fill"),
     words: unescaped(tag.text_after),
+    size: @frame.y_axis.length() * 10,
   }
 }
 
