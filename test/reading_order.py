@@ -13,7 +13,7 @@ import xml.etree.ElementTree as xml
 SVG = "{http://www.w3.org/2000/svg}"
 SCRIPT = """
 function leftToRight(line, middleOf) {
-  const places = [...Array(line.length).keys()].filter(i => line[i] != " ");
+  const places = [...Array(line.length).keys()].filter(i => !/[ \\p{Cf}]/u.test(line[i]));
   return places.sort((a, b) => middleOf(a) - middleOf(b)).map(i => line[i]).join("");
 }
 
@@ -45,7 +45,7 @@ const spaces = [...document.querySelectorAll("svg")].map(space => {
     const cells = [...Array(text.getNumberOfChars()).keys()].map(i => text.getExtentOfChar(i));
     return {
       printed: printed(text),
-      usual: usual(text.textContent, space.dataset.name),
+      usual: usual(text.textContent, space.dataset.text),
       left: Math.min(...cells.map(cell => cell.x)),
       right: Math.max(...cells.map(cell => cell.x + cell.width)),
       width: text.textLength.baseVal.value,
@@ -56,21 +56,28 @@ document.body.textContent = JSON.stringify(spaces);
 """
 
 
-def spaces_of(name):
-    """Returns the name's two spaces, on the ticket and in the caption, as pictures of their own."""
-    sheet = xml.fromstring(subprocess.check_output([os.environ["PROGRAM"], "--", name, "7"]))
-    groups = [sheet.find(f".//{SVG}g[@clip-path='url(#{id})']") for id in ["name", "caption"]]
+def spaces_of(text, ids, *arguments):
+    """Returns the spaces that a command writes the text in, as pictures of their own."""
+    sheet = xml.fromstring(subprocess.check_output([os.environ["PROGRAM"], *arguments]))
+    groups = [sheet.find(f".//{SVG}g[@clip-path='url(#{id})']") for id in ids]
 
-    # Chromium rounds each run of text to a fraction of a pixel, so the names are magnified.
-    start = f"<svg viewBox='0 0 1 1' width='20' height='20' data-name='{html.escape(name)}'>"
+    # Chromium rounds each run of text to a fraction of a pixel, so the spaces are magnified.
+    start = f"<svg viewBox='0 0 1 1' width='20' height='20' data-text='{html.escape(text)}'>"
     return [start + xml.tostring(group, "unicode") + "</svg>" for group in groups]
 
 
-def lay_out(names):
-    """Returns the lines in each space of each name, with their characters from left to right."""
-    spaces = "".join(space for name in names for space in spaces_of(name))
+def as_name(text):
+    return spaces_of(text, ["name", "caption"], "--", text, "7")
+
+
+def as_note(text):
+    return spaces_of(text, ["note"], "Ada Finch", "7", "--note", text)
+
+
+def lay_out(spaces):
+    """Returns the lines in each space, with their characters from left to right."""
     with open("names.html", "w", encoding="utf-8") as page:
-        page.write(f"<meta charset=utf-8><body>{spaces}<script>{SCRIPT}</script>")
+        page.write(f"<meta charset=utf-8><body>{''.join(spaces)}<script>{SCRIPT}</script>")
     shown = subprocess.run(
         ["chromium", "--headless", "--no-sandbox", "--disable-gpu", "--user-data-dir=profile",
          "--dump-dom", "file://" + os.path.abspath("names.html")],
@@ -86,8 +93,20 @@ xml.register_namespace("", SVG[1:-1])
 
 # This is George, in Hebrew. Each apostrophe is part of the letter before it.
 GEORGE = "\u05d2'\u05d5\u05e8\u05d2'"
-for [line] in lay_out([GEORGE]):
+for [line] in lay_out(as_name(GEORGE)):
     assert line["printed"] == GEORGE[::-1], f"George is misspelled: {line['printed'][::-1]!a}"
+
+# These go on from one line to the next in the direction that the whole text doesn't run.
+MAZEL, TOV, GRAN = "\u05de\u05d6\u05dc", "\u05d8\u05d5\u05d1", "\u05e1\u05d1\u05ea\u05d0"
+ABRAHAMSON = "\u05d0\u05d1\u05e8\u05d4\u05de\u05e1\u05d5\u05df"
+note, name, _ = lay_out(
+    as_note(f"{MAZEL} {TOV} {GRAN}! Happy 70 years") + as_name(f"Sarah {GEORGE} {ABRAHAMSON}"))
+printed = [line["printed"] for line in note + name]
+assert printed == [(MAZEL + TOV)[::-1], f"Happy!{GRAN[::-1]}", "70years",
+                   "Sarah" + GEORGE[::-1], ABRAHAMSON[::-1]], f"out of order: {printed!a}"
+
+[[line]] = lay_out(as_note(f"10\u00a0000 {TOV}"))
+assert line["printed"] == f"{TOV[::-1]}10\u00a0000", f"the number is reversed: {line!a}"
 
 # Any name reads as it would on a web page, whatever scripts it mixes and wherever its lines break.
 ALPHABETS = [
@@ -104,7 +123,7 @@ def word():
 
 names = [" ".join(word() for _ in range(1 + n % 12)) for n in range(120)]
 names += ["-".join(word() for _ in range(2 + n % 8)) for n in range(40)]
-spaces = lay_out(names)
+spaces = lay_out([space for name in names for space in as_name(name)])
 assert len(spaces) == 2 * len(names)
 for i, lines in enumerate(spaces):
     name = names[i // 2]
