@@ -1,5 +1,5 @@
 #!/usr/bin/env python3
-"""Asks Chromium where each character of a name lands, when the name is set in a font."""
+"""Asks Chromium where each character of a name, a note or a reason lands, when it's in a font."""
 import html
 import json
 import os
@@ -8,44 +8,51 @@ import re
 import shutil
 import subprocess
 import sys
+import unicodedata
 import xml.etree.ElementTree as xml
 
 SVG = "{http://www.w3.org/2000/svg}"
-SCRIPT = """
-function leftToRight(line, middleOf) {
-  const places = [...Array(line.length).keys()].filter(i => !/[ \\p{Cf}]/u.test(line[i]));
-  return places.sort((a, b) => middleOf(a) - middleOf(b)).map(i => line[i]).join("");
-}
-
-function printed(text) {
-  return leftToRight(text.textContent, i => {
-    const box = text.getExtentOfChar(i);
-    return box.x + box.width / 2;
+SCRIPT = r"""
+// Formatting codes and accents have no place of their own.
+function leftToRight(line, boxOf) {
+  const signs = [...line.matchAll(/[^\p{Cf}\p{Mn}]/gu)].map(sign => {
+    const box = boxOf(sign.index, sign.index + sign[0].length);
+    return { text: sign[0], middle: box.x + box.width / 2 };
   });
+  return signs.sort((a, b) => a.middle - b.middle).map(sign => sign.text).join("");
 }
 
-// This is how a web page would show the same line, as part of a paragraph that holds the name.
-function usual(line, name) {
-  const paragraph = document.body.appendChild(document.createElement("pre"));
+// This is how a web page shows the whole text as one paragraph, broken into the same lines.
+function usual(text, lines) {
+  const paragraph = document.body.appendChild(document.createElement("p"));
   paragraph.dir = "auto";
-  paragraph.textContent = name;
-  paragraph.dir = getComputedStyle(paragraph).direction;
-  paragraph.textContent = line;
-  return leftToRight(line, i => {
-    const range = new Range();
-    range.setStart(paragraph.firstChild, i);
-    range.setEnd(paragraph.firstChild, i + 1);
-    const box = range.getBoundingClientRect();
-    return box.x + box.width / 2;
+  paragraph.style = "width: 0; font: 100px sans-serif";
+  const spans = lines.map(line => {
+    const span = paragraph.appendChild(document.createElement("span"));
+    span.style.whiteSpace = "nowrap";
+    span.textContent = line;
+    paragraph.append(text[paragraph.textContent.length] == " " ? " " : document.createElement("wbr"));
+    return span;
   });
+  if (paragraph.textContent != text) throw Error("the lines aren't the text");
+
+  return spans.map(span => leftToRight(span.textContent, (start, end) => {
+    const range = new Range();
+    range.setStart(span.firstChild, start);
+    range.setEnd(span.firstChild, end);
+    return [...range.getClientRects()].find(box => box.width > 0);
+  }));
 }
 
 const spaces = [...document.querySelectorAll("svg")].map(space => {
-  return [...space.querySelectorAll("text")].map(text => {
+  const texts = [...space.querySelectorAll("text")];
+  const usualLines = usual(space.dataset.text, texts.map(text => text.getAttribute("aria-label")));
+  return texts.map((text, row) => {
     const cells = [...Array(text.getNumberOfChars()).keys()].map(i => text.getExtentOfChar(i));
     return {
-      printed: printed(text),
-      usual: usual(text.textContent, space.dataset.text),
+      text: space.dataset.text,
+      printed: leftToRight(text.textContent, start => cells[start]),
+      usual: usualLines[row],
       left: Math.min(...cells.map(cell => cell.x)),
       right: Math.max(...cells.map(cell => cell.x + cell.width)),
       width: text.textLength.baseVal.value,
@@ -70,8 +77,12 @@ def as_name(text):
     return spaces_of(text, ["name", "caption"], "--", text, "7")
 
 
-def as_note(text):
-    return spaces_of(text, ["note"], "Ada Finch", "7", "--note", text)
+def as_note(text, *options):
+    return spaces_of(text, ["note"], "Ada Finch", "7", "--note", text, *options)
+
+
+def as_reason(text):
+    return spaces_of(text, ["reason"], "Ada Finch", "7", "--why", text)
 
 
 def lay_out(spaces):
@@ -102,13 +113,13 @@ ABRAHAMSON = "\u05d0\u05d1\u05e8\u05d4\u05de\u05e1\u05d5\u05df"
 note, name, _ = lay_out(
     as_note(f"{MAZEL} {TOV} {GRAN}! Happy 70 years") + as_name(f"Sarah {GEORGE} {ABRAHAMSON}"))
 printed = [line["printed"] for line in note + name]
-assert printed == [(MAZEL + TOV)[::-1], f"Happy!{GRAN[::-1]}", "70years",
-                   "Sarah" + GEORGE[::-1], ABRAHAMSON[::-1]], f"out of order: {printed!a}"
+assert printed == [f"{MAZEL} {TOV}"[::-1], f"Happy !{GRAN[::-1]}", "70 years",
+                   "Sarah " + GEORGE[::-1], ABRAHAMSON[::-1]], f"out of order: {printed!a}"
 
 [[line]] = lay_out(as_note(f"10\u00a0000 {TOV}"))
-assert line["printed"] == f"{TOV[::-1]}10\u00a0000", f"the number is reversed: {line!a}"
+assert line["printed"] == f"{TOV[::-1]} 10\u00a0000", f"the number is reversed: {line!a}"
 
-# Any name reads as it would on a web page, whatever scripts it mixes and wherever its lines break.
+# Any text reads as it would on a web page, whatever scripts it mixes and wherever its lines break.
 ALPHABETS = [
     "\u0141ab", "\u0416\u0438\u043a", "\u03a9\u03b2\u03b3",  # Latin, Cyrillic and Greek
     "\u05d0\u05d1\u05d2", "\u062f\u0631\u0648", "\u07ca\u07d3\u07d5",  # Hebrew, Arabic and N'Ko
@@ -123,12 +134,42 @@ def word():
 
 names = [" ".join(word() for _ in range(1 + n % 12)) for n in range(120)]
 names += ["-".join(word() for _ in range(2 + n % 8)) for n in range(40)]
-spaces = lay_out([space for name in names for space in as_name(name)])
-assert len(spaces) == 2 * len(names)
-for i, lines in enumerate(spaces):
-    name = names[i // 2]
-    assert lines, f"{name!a} isn't set in a font"
-    for line in lines:
-        assert line["printed"] == line["usual"], f"{name!a} is out of order: {line!a}"
-        is_in_place = abs(line["left"]) < 0.1 and abs(line["right"] - line["width"]) < 0.1
-        assert is_in_place, f"{name!a} isn't where its width was set aside: {line!a}"
+spaces = [space for name in names for space in as_name(name)]
+
+# Brackets, numbers and Unicode's direction codes all reach past the end of a line.
+PUNCTUATION = [chr(code) for code in range(0x21, 0x2c00) if unicodedata.category(chr(code))[0] in "PS"
+               and unicodedata.is_normalized("NFC", chr(code))]
+SIGNS = ["(", ")", "[", "]", "()", "!", "7", "70", "\u0667", "\u06f7", "%", "$", "+", ",", "-", "1\u00a02",
+         "\u05d0\u05b8", "\U0001f382"]
+CODES = "\u200e\u200f\u061c\u200d\u202a\u202b\u202c\u202d\u202e\u2066\u2067\u2068\u2069"
+
+
+def piece(codes):
+    letter = chance.choice(chance.choice(ALPHABETS))
+    sign = chance.choice([letter, chance.choice(SIGNS), chance.choice(SIGNS), chance.choice(PUNCTUATION)])
+    return chance.choice(codes) + sign if codes and chance.random() < 0.2 else sign
+
+
+def phrase(count, codes):
+    words = ["".join(piece(codes) for _ in range(chance.randint(1, 3))) for _ in range(count)]
+    words.insert(chance.randint(0, count), chance.choice(ALPHABETS))
+    return " ".join(words)
+
+
+for n in range(240):
+    codes = CODES if n % 3 == 0 else ""
+    spaces += as_note(phrase(4 + n % 16, codes), *["--preview"] * (n % 2))
+    spaces += as_reason(phrase(3, codes)) if n % 4 else as_name(phrase(1 + n // 4, codes))
+
+# This note only fits if it's broken at its hyphens, and this name has a caption of two lines.
+spaces += as_note("-".join([MAZEL, "Happy", "years'n", TOV, GRAN, "love", "Ben!"]))
+spaces += as_name(f"{GRAN} Happy 70 years (from all of us) " * 4 + "\u05d0")
+
+laid_out = lay_out(spaces)
+assert len(laid_out) == len(spaces) and all(laid_out), "a text isn't set in a font"
+lines = [line for space in laid_out for line in space]
+wrong = [line for line in lines if line["printed"] != line["usual"]]
+assert not wrong, f"{len(wrong)} of {len(lines)} lines are out of order, such as {wrong[0]!a}"
+for line in lines:
+    is_in_place = abs(line["left"]) < 0.1 and abs(line["right"] - line["width"]) < 0.1
+    assert is_in_place, f"a line isn't where its width was set aside: {line!a}"
