@@ -46,7 +46,11 @@
 - In the font, a line of Latin letters, digits and punctuation is within 15% of its own width in Arial
   or Liberation Sans. It's only squeezed more if it then fills its space. That has no effect on its
   height or its breaks, which go by a count of its characters.
-- A name runs the way that its first letter does, so a Hebrew or Arabic one reads from right to left.
+- A name runs the way that its first letter or direction mark does, so a Hebrew or Arabic one reads from
+  right to left. Each line reads as it would on a web page that had the whole name as one paragraph,
+  broken at the same places.
+- In the SVG, a line that would read otherwise by itself has invisible direction codes, in place of any
+  embeddings, overrides or isolates that it was given with. Its label and `--story` have it as given.
 - The caption in the waste paper gives the seed, and then the name.
 - A tab is glued on its tinted side, unless its label or the directions say otherwise (A, B and C).
 - The broker's note is on the end of the ticket that always sticks out.

@@ -1,6 +1,8 @@
 // Handwriting. A size is the height of a capital letter, in millimeters.
 import markup
 import unicode
+import ./bidi
+import ./bidi_class { Direction }
 import ./chalk { Chalk }
 import ./font
 import ./glyphs
@@ -80,20 +82,6 @@ fn is_letter(sign: Str?) -> Bool {
   sign is some(text) and unicode.is_letter(text.char_list()[0])
 }
 
-// These have SVG's names for left to right, and right to left.
-type Direction = ltr | rtl
-
-// Text runs the way that its first letter does. That decides where its punctuation goes, and the
-// order of words in different scripts. The ranges are those that Unicode keeps for right to left.
-fn direction_of(text: Str) -> Direction {
-  letters = text.char_list().filter(c => unicode.is_letter(c))
-  match Int(letters.first() else return :ltr) {
-    0x590..=0x8ff | 0xfb1d..=0xfdff | 0xfe70..=0xfeff | 0x10800..=0x10fff | 0x1e800..=0x1efff =>
-      :rtl
-    else => :ltr
-  }
-}
-
 // Text that has been measured, a word at a time. If any of it is outside the alphabet, it's all set
 // in a font, and its size and breaks go by an estimate of its width.
 type Passage {
@@ -138,7 +126,7 @@ fn measure(text: Str, at_hyphens: Bool = false) -> Passage {
     gap: font_gap,
     gap_after_hyphen: 0,
     is_handwritten: false,
-    direction: direction_of(text),
+    direction: bidi.direction_of(text),
   }
 }
 
@@ -170,19 +158,31 @@ fn Passage.fit(self, largest: F64, width: F64, height: F64) -> F64 {
   size
 }
 
-// Returns the lines as they're to be drawn. One in a font has its own width if that's known, and is
-// only squeezed if there's no room for it.
-fn Passage.drawn_lines(self, size: F64, width: F64) -> List<Run> {
-  lines = @lines(size, width)
-  if @is_handwritten { return lines }
+// A line as it's drawn, with its width at a size of 1. `for_viewer` is its text, with any invisible
+// codes that a font needs to keep it in order.
+type Line { text: Text, for_viewer: Text, width: F64 }
+
+// A line in a font has its own width if that's known, and is only squeezed if there's no room.
+fn Passage.drawn_lines(self, size: F64, width: F64) -> List<Line> {
+  runs = @lines(size, width)
+  if @is_handwritten or runs.is_empty() {
+    return runs.map(run => Line { text: run.text, for_viewer: run.text, width: run.width })
+  }
+
+  whole = @lines(size, F64.infinity())[0].text
+  ordered = bidi.in_order(whole, runs.map(run => run.text))
   em = @font_size / 10
-  lines.map(line => {
-    own_width = font.width_of(line.text, font_column / em) else return line
-    Run { ..line, width: min(own_width * em, width / size) }
+  List.filled_by(runs.size, i => {
+    own_width = font.width_of(runs[i].text, font_column / em)
+    Line {
+      text: runs[i].text,
+      for_viewer: ordered[i],
+      width: own_width.map(ems => min(ems * em, width / size)) else runs[i].width,
+    }
   })
 }
 
-fn Passage.write(self, frame: Frame, line: Run, size: F64, color: Chalk) -> Html {
+fn Passage.write(self, frame: Frame, line: Line, size: F64, color: Chalk) -> Html {
   if not @is_handwritten { return @typeset(frame, line, size, color) }
   writing = handwritten(line.text) else panic("the words were measured in this alphabet")
   scale = size / capital_height
@@ -194,10 +194,10 @@ fn Passage.write(self, frame: Frame, line: Run, size: F64, color: Chalk) -> Html
 }
 
 // The line is anchored by its middle, which is in the same place whichever way it runs.
-fn Passage.typeset(self, frame: Frame, line: Run, size: F64, color: Chalk) -> Html {
+fn Passage.typeset(self, frame: Frame, line: Line, size: F64, color: Chalk) -> Html {
   length = line.width * 10
   svg.placed(frame.scaled(size / 10, -size / 10), """
-    <text aria-label='{line.text}' x='{(length / 2).to_fixed(2)}' text-anchor='middle' direction='{@direction.name}' font-family='sans-serif' font-size='{@font_size}' fill='{color.color}' textLength='{length.to_fixed(2)}' lengthAdjust='spacingAndGlyphs'>{line.text}</text>
+    <text aria-label='{line.text}' x='{(length / 2).to_fixed(2)}' text-anchor='middle' direction='{@direction.name}' font-family='sans-serif' font-size='{@font_size}' fill='{color.color}' textLength='{length.to_fixed(2)}' lengthAdjust='spacingAndGlyphs'>{line.for_viewer}</text>
     """)
 }
 
@@ -312,16 +312,6 @@ test "common names are handwritten, and others are set in a font" {
 
 test "a greeting is handwritten" {
   expect handwritten("Happy birthday, \"Gran\"! Seventy? (Love; Al & Zoë)") is not none
-}
-
-test direction_of {
-  "Łucja"     => :ltr
-  "影"        => :ltr
-  "42 !"      => :ltr
-  "Sarah שרה" => :ltr
-  "שרה Sarah" => :rtl
-  "2 (محمد)"  => :rtl
-  "\u{1e900}" => :rtl
 }
 
 test "every line of a passage runs the way that its first letter does" {

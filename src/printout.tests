@@ -138,8 +138,17 @@ fn Group.path(self, tag: Tag) -> Mark {
   mark
 }
 
+pub fn without_direction_codes(text: Str) -> List<Char> {
+  text.char_list().filter(c => Int(c) is not 0x200e | 0x202a..=0x202e | 0x2066..=0x2069)
+}
+
 fn Group.text(self, tag: Tag) -> Mark {
   if tag.value("text-anchor") != "middle" { panic("an unknown anchor") }
+  words = unescaped(tag.value("aria-label"))
+  if without_direction_codes(unescaped(tag.text_after)) != without_direction_codes(words) {
+    panic("a line isn't what its label says")
+  }
+
   (middle, reach) = (number(tag.value("x")), number(tag.value("textLength")) / 2)
   baseline: Stroke = [@frame.place(vec(middle - reach, 0)), @frame.place(vec(middle + reach, 0))]
   Mark {
@@ -147,7 +156,7 @@ fn Group.text(self, tag: Tag) -> Mark {
     kind: :font,
     strokes: [baseline],
     color: tag.value("fill"),
-    words: unescaped(tag.text_after),
+    words,
     size: @frame.y_axis.length() * 10,
   }
 }

@@ -140,8 +140,8 @@ spaces = [space for name in names for space in as_name(name)]
 PUNCTUATION = [chr(code) for code in range(0x21, 0x2c00) if unicodedata.category(chr(code))[0] in "PS"
                and unicodedata.is_normalized("NFC", chr(code))]
 SIGNS = ["(", ")", "[", "]", "()", "!", "7", "70", "\u0667", "\u06f7", "%", "$", "+", ",", "-", "1\u00a02",
-         "\u05d0\u05b8", "\U0001f382"]
-CODES = "\u200e\u200f\u061c\u200d\u202a\u202b\u202c\u202d\u202e\u2066\u2067\u2068\u2069"
+         "\u05d0\u05b8", "\u05d1\u200d", "\U0001f382"]
+CODES = "\u200e\u200f\u061c\u202a\u202b\u202c\u202d\u202e\u2066\u2067\u2068\u2069"
 
 
 def piece(codes):
@@ -160,6 +160,9 @@ for n in range(240):
     codes = CODES if n % 3 == 0 else ""
     spaces += as_note(phrase(4 + n % 16, codes), *["--preview"] * (n % 2))
     spaces += as_reason(phrase(3, codes)) if n % 4 else as_name(phrase(1 + n // 4, codes))
+
+# The isolate that begins on this note's first line takes its direction from the last.
+spaces += as_note("Ben \u0631\u2068ab cd efghijk lmnopqr\u2069 12")
 
 # This note only fits if it's broken at its hyphens, and this name has a caption of two lines.
 spaces += as_note("-".join([MAZEL, "Happy", "years'n", TOV, GRAN, "love", "Ben!"]))

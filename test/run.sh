@@ -21,6 +21,10 @@ tail -n 1 long.svg | grep -q '</svg>'
 "$PROGRAM" "$(yes 'Zoë-Finch' | head -n 10000 | tr '\n' '-')" 7 > barreled.svg
 tail -n 1 barreled.svg | grep -q '</svg>'
 
+# One that mixes directions, with brackets and isolates that never close, is put in order too.
+"$PROGRAM" "$(yes "$(printf 'שרה (Ada\342\201\250 7')" | head -n 7000 | tr '\n' ' ')" 7 > mixed.svg
+tail -n 1 mixed.svg | grep -q '</svg>'
+
 # A note or a reason of that length is refused.
 for option in --note --why; do
   code=0
