@@ -17,7 +17,7 @@ const characters_by_width: List<(Int, Text)> = [
   (30, "ľƗǀǃɈʝʴʵʾʿ"),
   (32, "ʻʼʽ‧"),
   (34, "()-`r\{}¡¨²³´¸¹ŀƪɩʃʄʆ‐‑“”„․‸‹›‾"),
-  (36, "\"ºƖˀˁẜẝỼỽỾỿ•\u{2033}"),
+  (36, "\"ºƖˀˁⁿẜẝỼỽỾỿ•\u{2033}"),
   (38, "*ªťɪʶʸ\u{2036}"),
   (40, "°ƫƭɫʇʈʰʱ⁅⁆"),
   (42, "ɍɹɺɻɼɽ"),

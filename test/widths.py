@@ -73,7 +73,7 @@ check(lines_of("François Lilli", "--note", "“It is ill”"))
 # These are the Latin letters, the digits and the punctuation that every version of the fonts has.
 CODES = [(0x21, 0x7e), (0xa1, 0xac), (0xae, 0x17f), (0x218, 0x21b), (0x1e80, 0x1e85),
          (0x2013, 0x2015), (0x2017, 0x201e), (0x2020, 0x2022), (0x2039, 0x203a)]
-SIGNS = [chr(code) for low, high in CODES for code in range(low, high + 1)] + list("…‰′″€ﬁﬂ")
+SIGNS = [chr(code) for low, high in CODES for code in range(low, high + 1)] + list("…‰′″ⁿ€ﬁﬂ")
 KERNED = ["P.", "Y,", "T.", "AYAYA", "LTLT", "1111111", "A A A", "r.r.", "L’A"]
 OTHERS = ["Nguyễn", "Thị", "Phương", "Ọlá", "Əliyev", "Kɔfi", "Liliʻu", "Lǐ", "i\u00a0i\u202f!", "l\u00adl"]
 
