@@ -33,9 +33,23 @@ characters fit:
 | `--note` | 230 | 180 | 18, or 9 Chinese or Japanese |
 | `--why` | 60 | 50 | 14, or 7 Chinese or Japanese |
 
-Lines break only at spaces, so a script that's written without spaces needs some put in. The chalk
-alphabet has A to Z, a to z, common accents, the digits and `. , : ' ’ - % ! ? & ( ) ; "`. Any other
-character, even a curly “ or a long dash, puts that whole text in the viewer's font.
+Lines break at spaces, so a script that's written without spaces needs some put in. Words that can't fit
+that way also break after a hyphen between letters, as in "great-grandmother". A no-break space keeps its
+neighbors on one line, as in "10 000" or before a French colon.
+
+The chalk alphabet has A to Z, a to z, common accents, the digits and `. , : ' ’ - % ! ? & ( ) ; "`. Any
+other character but a space, even a curly “ or a long dash, puts that whole text in the viewer's font.
+There, writing that mixes directions reads as it would in one paragraph of a web page.
+
+The viewer's font can't be known, so each line is fitted to a width that's worked out beforehand:
+- **In Arial or Liberation Sans,** a line of Latin letters, digits and punctuation is within 15% of its
+  own width. One that's too wide for its space, such as a row of Ws, is squeezed to fit.
+- **In any other font,** it's drawn just as wide, so the 15% doesn't hold. DejaVu Sans comes out about
+  10 to 25% too narrow.
+- **In other scripts,** and for emoji, the 15% doesn't hold either. Each character gets the same room
+  whatever its shape, and a Chinese or Japanese one gets double. Most of the Hebrew, Arabic, Greek and
+  Russian words that were tried are within 30%, but "ווי" is over twice its width, and "Щ" is 40% too
+  narrow. Latin letters on the same line are stretched or squeezed with them.
 
 A note that begins with exactly "Top shelf, out of the sun." or "Shares a shelf with a bishop's." has
 the shelves arranged to match. The truth of any other is your affair.
@@ -132,25 +146,30 @@ way of breaking it at spaces and hyphens allows, and breaks at a hyphen only if 
 
 **Tested on the drawn ticket,** for awkward and generated notes and reasons: the words are whole, in
 order and in their space, give or take 0.6 mm for a slant or an accent. Generated greetings are at least
-1.6 mm tall, and are refused only if no way of breaking them fits. For those same grown-ups and
-children, both spaces stay 2.3 mm from both holes, all along the ticket's travel.
+1.6 mm tall, break at a hyphen only if they must, and are refused only if no way of breaking them fits.
+For those same grown-ups and children, both spaces stay 2.3 mm from both holes, all along the ticket's
+travel.
+
+**Tested on the text,** for every character by itself: it's kept as it's given, but for spaces, encodings
+of accents and ten signs that Unicode has twice. In generated texts, a lone no-break space and a variant
+kanji are kept and don't change the deal, and no line on the ticket breaks at that space.
 
 **Tested on the command:** every word of every option, every height, that a refusal prints and saves
 nothing, and, for four commands, that adding the story's lines as options draws the same file.
 
 **Pinned,** in src/same_shop.tests: the stories of 502 names and seeds, the pictures of twelve, one for
 each purchase, the back walls of sixteen more, and one whole sheet and preview, with no height and with
-100. A change to any of them fails a test.
+100. So are a gift in chalk and one in other scripts. A change to any of them fails a test.
 
 **Tested on the built program:** an XML parser reads the sheet and the preview for awkward names, notes
 and reasons. If Chromium is installed, it draws seven sheets to check the ink under the holes, and two
 more to check that a pile of accents stays in its space. It checks that the giver's words have capitals
-1.6 mm tall in its own font, that each line of 160 names in mixed scripts reads as it would by itself on
-a web page, and that a character that leaves no ink is refused as a name. It also prints a sheet on one
-page.
+1.6 mm tall in its own font, and that a character that leaves no ink is refused as a name. It also prints
+a sheet on one page.
 
-If a name, note or reason mixes left-to-right and right-to-left writing, look at the ticket before you
-print it. A number or a punctuation mark at a line break can land on the wrong side (see REVIEWS.md).
+**Tested in Chromium,** if it's installed: each line of 640 generated names, notes and reasons in mixed
+scripts reads as it does in the whole text on a web page. About 1,900 Latin lines are within 15% of their
+own widths in Arial or Liberation Sans, or else fill their space. No other browser has been tried.
 
 Nobody has built it from real card yet. Text that's set in the viewer's font looks only as good as
 that font, and a very long name is too small to read.

@@ -1,4 +1,6 @@
 # Reviews
+The three bugs below have since been fixed, and so have the stretched font and the reason that was refused
+for its hyphen. The owner has decided that the other questions call for no change.
 
 ## 2027-01-07, at d5bb519
 One bug, in writing that mixes directions. None in `--height`, the cuts or the command line.
