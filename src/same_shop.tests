@@ -9,6 +9,7 @@ import ./portrait { Looks }
 import ./preview
 import ./sheet
 import ./story { Name, Story }
+import ./summary
 import ./walls
 
 fn digest(text: Str) -> Text { codec.hex(sha256.sha256(text)[..8]) }
@@ -55,17 +56,25 @@ test "known names and seeds keep their stories" {
   }
 }
 
+// Returns all that a story holds: what `--story` prints, and then what that leaves out.
+fn told(story: Story) -> Text {
+  untold = [story.customer.left_arm.name, story.customer.right_arm.name, story.shelving.name]
+  "{summary.write(story)}{untold.join(" ")} {story.decor_seed}\n"
+}
+
 // This is enough for every row of every table to come up.
-test "five hundred more keep theirs" {
-  stories = List.filled_by(500, n => {
-    story = Story("Customer {n}", n - 250)
+test "five hundred customers keep their stories" {
+  stories = List.filled_by(500, n => told(Story("Customer {n}", n - 250)))
+  expect digest(stories.join("")) == "996a71d7a685220b"
+}
 
-    // The digest is from before there were heights, so any but 100 would change it.
-    who = "{(story.name, story.seed, story.customer, story.looks)}".replace(", height: 100", "")
-    "{who} {(story.need, story.pence_lent, story.ticket_number, story.note, story.decor_seed)}"
-  })
+fn story_for(name: Name, seed: Int) -> Text { digest(told(Story(name, seed))) }
 
-  expect digest(stories.join("\n")) == "fc756ef921d1ab16"
+// main.tests starts from these stories, and spells out only the lines that a command changes.
+test story_for {
+  "Ada Finch", 10      => "134af03e8cf9ffe7"
+  "Ada Finch", 72      => "c3ed79234094d8a3"
+  "\u{795e}田 花子", 7 => "2edf32472d1cd1ab"
 }
 
 fn pictures_for(seed: Int) -> (Need, Text) {
@@ -99,8 +108,7 @@ test "shops whose shelves agree with the note as they're dealt keep them" {
     == "8976e944674f753b"
 }
 
-// Rule 15. These digests are of the files that were made before there was a height.
-test "with no height, or with 100, the whole sheet and the preview are as they were" {
+test "a dealt shop keeps its sheet and its preview, with no height or with 100" {
   story = each(Order {}, Order { height: 100 }).fill(Story("Ada Finch", 7))
   expect digest(sheet.draw(story)) == "4fbf5b32e5caf728"
   expect digest(preview.draw(story)) == "fcc1688649cfa348"
@@ -116,9 +124,13 @@ test "a gift that's all in chalk keeps its sheet and its preview" {
   expect digest(preview.draw(story)) == "a7b3b9c23e328cd1"
 }
 
-test "so does a gift whose lines are each in one other script" {
+test "a gift whose lines are each in one other script keeps its sheet" {
   story = Order { note: "מזל טוב, סבתא!", why: "花子 影" }.fill(Story("Анна Тень", 7))
   expect digest(sheet.draw(story)) == "0cb4da8aaf142fc6"
+}
+
+test "a name that's one long word keeps its sheet" {
+  expect digest(sheet.draw(Story("Wolfeschlegelsteinhausenbergerdorff", 7))) == "5ea34d25c103144d"
 }
 
 fn ticket_number_for(name: Name) -> Int { Story(name, 7).ticket_number }
