@@ -95,7 +95,7 @@ Those proofs stop at the measurements, and take the sleeve's back and its closed
 to corner, where tabs C and D stop 2 mm short. That the sheet is cut, folded and painted to them is only
 tested, and so is that the ticket meets those tabs.
 
-**Proved,** in src/story.stet: a name that's accepted has only characters that an SVG file can hold.
+**Proved,** in src/wording.stet: a name that's accepted has only characters that an SVG file can hold.
 Which names are accepted, and how they're drawn, is only tested.
 
 **Proved,** in src/order.stet, of how your choices change the story:

@@ -3,7 +3,8 @@ import unicode
 import ./hyphens { lines_of }
 import ./order { Order }
 import ./own_words { Slot }
-import ./story { Story, tidied }
+import ./story { Story }
+import ./wording
 
 table Blank   | spelling: Str | is_no_break: Bool {
   ordinary    | " "           | false
@@ -85,7 +86,7 @@ test "every character is kept, unless it's a space, a duplicate sign or an encod
     has_accent =
       unicode.nfd("{c}").char_list().any(part => unicode.category(part).label.starts_with("M"))
     if not (c.is_space() or has_accent or duplicates.char_list().has(c)) {
-      expect tidied("{c}") == "{c}"
+      expect wording.tidied("{c}") == "{c}"
     }
   }
 }

@@ -4,9 +4,10 @@ import ./lettering
 import ./printout { Mark, Printout, is_inside, on_ticket }
 import ./raster { bounds }
 import ./sketch { Frame, vec }
-import ./story { Name, Story }
+import ./story { Story }
 import ./svg
 import ./ticket
+import ./wording { Name }
 
 // The name's place on the ticket. Nothing else is in it.
 pub const name_space = on_ticket.stroke("95,26.8 120,26.8 120,38.7 95,38.7")

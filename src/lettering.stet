@@ -8,6 +8,7 @@ import ./font
 import ./glyphs
 import ./sketch { Frame, Stroke, vec }
 import ./svg
+import ./wording
 
 const capital_height: F64 = 7
 const letter_gap: F64 = 1.35
@@ -26,9 +27,6 @@ const usual_font_size: F64 = 13
 // The capitals of the common sans-serif fonts are from this share of the font's size up to 0.73.
 const shortest_capital: F64 = 0.68
 
-// Such a space is part of a word, so no line breaks at it.
-pub fn is_no_break_space(c: Char) -> Bool { c is '\u{a0}' | '\u{2007}' | '\u{202f}' }
-
 // A line of writing, at the alphabet's own size.
 type Writing { strokes: List<Stroke>, width: F64 }
 
@@ -38,7 +36,7 @@ fn handwritten(text: Str) -> Writing? {
   var accent_at: Frame? = none
   letters = unicode.nfd(text).char_list()
   for i, c in letters {
-    if c == ' ' or is_no_break_space(c) {
+    if c == ' ' or wording.is_no_break_space(c) {
       x += word_gap
       accent_at = none
     } else if glyphs.accent_for(c) is some(accent) {
@@ -94,7 +92,7 @@ type Passage {
 }
 
 fn estimated_width(word: Str) -> F64 {
-  gaps = word.char_list().count(is_no_break_space)
+  gaps = word.char_list().count(wording.is_no_break_space)
   F64(max(unicode.display_width(word) - gaps, 1)) * font_column + F64(gaps) * font_gap
 }
 

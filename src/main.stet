@@ -6,8 +6,9 @@ import ./order { Order }
 import ./portrait { Coat, Feature, Skin, Trim }
 import ./preview
 import ./sheet
-import ./story { Name, Story }
+import ./story { Story }
 import ./summary
+import ./wording { Name }
 
 // Draws a sheet, as SVG, that folds into a tiny pawnshop for shadows.
 data Options {

@@ -4,7 +4,8 @@ import ./needs
 import ./printout { Mark, Printout, is_inside, on_ticket }
 import ./sheet
 import ./sketch { Frame, vec }
-import ./story { Name, Story }
+import ./story { Story }
+import ./wording { Name }
 
 // Returns what's written on the part of the ticket that sticks out when it's pushed in.
 fn exposed_words(printout: Printout) -> Text {

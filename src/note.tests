@@ -4,10 +4,11 @@ import ./order { Order }
 import ./preview
 import ./printout { Printout, on_floor, on_ticket }
 import ./sheet
-import ./story { Name, Story }
+import ./story { Story }
 import ./svg
 import ./ticket
 import ./walls
+import ./wording { Name }
 
 // Returns the labels on each shelf of a printed back wall, from the top shelf down.
 fn shelves_on(printout: Printout) -> List<List<Text>> {

@@ -3,8 +3,9 @@ import ./customer { Build, Customer, Hat, Height, Outfit }
 import ./lettering { Space }
 import ./needs { Need }
 import ./portrait { Coat, Feature, Looks, Skin, Trim }
-import ./story { Story, is_name, shelving_in, tidied }
+import ./story { Story, shelving_in }
 import ./ticket { note_space, reason_space }
+import ./wording
 
 // Whatever is none is left as it was dealt.
 pub data Order {
@@ -22,7 +23,7 @@ pub data Order {
 }
 
 pub table Fault | message: LogLine {
-  unwritable    | "must be one line of UTF-8 text, and not blank"
+  unwritable    | wording.unwritable
   too_long      | "too long to fit on the ticket, where lines break only at spaces and hyphens"
 }
 
@@ -31,8 +32,8 @@ pub data Refusal { option: Text, fault: Fault }
 // Returns the giver's words as they'll be written in a space.
 fn own_words(option: Str, given: Text?, space: Space) -> Text? {
   text = try given
-  if not is_name(text) { fail Refusal { option, fault: :unwritable } }
-  words = tidied(text)
+  if not wording.is_writable(text) { fail Refusal { option, fault: :unwritable } }
+  words = wording.tidied(text)
   if not space.holds(words) { fail Refusal { option, fault: :too_long } }
   words
 }

@@ -1,5 +1,5 @@
 // Rule 9: I get just what I chose, and the rest is as it was dealt.
-import ./story { Name }
+import ./wording { Name }
 
 fn loan_for(seed: Int, bought: Need) -> Int {
   Order { bought }.fill(Story("Ada Finch", seed)).pence_lent

@@ -10,9 +10,10 @@ import ./printout { Mark, Printout, is_inside, on_ticket }
 import ./raster { distance_to_line }
 import ./sheet
 import ./sketch { Frame, Stroke, Vec, vec }
-import ./story { Name, Story }
+import ./story { Story }
 import ./svg
 import ./ticket
+import ./wording { Name }
 
 // These are the spaces and sizes that the broker's note and the reason have always had.
 pub table Slot | center: Vec      | width: F64 | height: F64 | largest: F64 {

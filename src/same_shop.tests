@@ -8,9 +8,10 @@ import ./order { Order }
 import ./portrait { Looks }
 import ./preview
 import ./sheet
-import ./story { Name, Story }
+import ./story { Story }
 import ./summary
 import ./walls
+import ./wording { Name }
 
 fn digest(text: Str) -> Text { codec.hex(sha256.sha256(text)[..8]) }
 

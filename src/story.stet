@@ -1,87 +1,11 @@
-// Everything that the name and the seed decide.
+// Who comes into the shop, and why. A story is dealt here from a name and a seed, and order.stet
+// then puts the giver's choices in it.
 import random
-import system
-import unicode
 import ./customer { Customer, Hat, pick }
-import ./lettering
 import ./needs { Need }
 import ./portrait { Looks }
 import ./shelves { Shelving }
-
-pub type Name = Text where is_name(it), "must be one line of UTF-8 text, and not blank"
-
-pub fn is_name(text: Str) -> Bool {
-  // Any other character would be lost from the ticket, or would spoil the file.
-  claim if result {
-    every c in text.char_list() { is_xml_character(c) }
-  }
-
-  letters = text.char_list()
-  was_utf8 = system.raw_name_bytes(text)[..] == text.bytes
-  was_utf8 and letters.all(is_allowed_in_name) and letters.any(is_visible)
-}
-
-// This is the rule `Char` of XML 1.0.
-spec fn is_xml_character(c: Char) -> Bool {
-  Int(c) is 0x9 | 0xa | 0xd | 0x20..=0xd7ff | 0xe000..=0xfffd | 0x10000..=0x10ffff
-}
-
-// A font needn't draw anything for a space, a formatting code or a code that's unassigned.
-fn is_visible(c: Char) -> Bool {
-  // These are Braille's space, music's, and the stand-in for a picture.
-  is_blank_symbol = c is '\u{2800}' | '\u{1d159}' | '\u{fffc}'
-  unicode.category(c).label is not "Zs" | "Cf" | "Cn"
-    and not unicode.is_default_ignorable(c)
-    and not is_blank_symbol
-}
-
-// XML has no way to write most control characters, or U+FFFE and U+FFFF.
-fn is_allowed_in_name(c: Char) -> Bool {
-  Int(c) is not 0..=0x1f | 0x7f..=0x9f | 0x2028 | 0x2029 | 0xfffe | 0xffff
-}
-
-// Removes extra spaces, and any difference in how accents are encoded. A lone no-break space isn't
-// an extra one.
-pub fn tidied(text: Str) -> Text {
-  var kept = "", spaces = List<Char>()
-  for c in composed(unicode.trim(text)).chars {
-    if c.is_space() {
-      spaces.push(c)
-      continue
-    }
-
-    match spaces {
-      [] => {}
-      [space] if lettering.is_no_break_space(space) => kept.push_char(space)
-      else => kept.push(' ')
-    }
-
-    spaces.clear()
-    kept.push_char(c)
-  }
-
-  kept
-}
-
-// This is NFC, but for the CJK compatibility ideographs. NFC swaps those for their ordinary forms,
-// which are drawn differently. No accent joins one, so the text between them can be done apart.
-fn composed(text: Str) -> Text {
-  var done = "", pending = ""
-  for c in text.chars {
-    if Int(c) is 0xf900..=0xfaff | 0x2f800..=0x2fa1f {
-      done.add("{unicode.nfc(pending)}{c}")
-      pending.clear()
-    } else {
-      pending.push_char(c)
-    }
-  }
-
-  done + unicode.nfc(pending)
-}
-
-// Texts that are the same in this form have the same effect on the shop. Changing it would give
-// some people a different one.
-fn plain(text: Str) -> Text { unicode.words(unicode.nfc(text)).join(" ") }
+import ./wording { Name }
 
 pub data Story {
   name: Text,
@@ -115,7 +39,7 @@ const lodgings: List<(Text, Shelving)> = [
 
 // Returns none unless a note begins with one of the broker's sentences about the shelves.
 pub fn shelving_in(note: Str) -> Shelving? {
-  words = plain(note)
+  words = wording.plain(note)
   lodgings
     .first_where(((lodging, shelving)) => shelving != :anywhere and words.starts_with(lodging))
     .map(found => found.1)
@@ -148,8 +72,8 @@ table known_by(hat: Hat) -> Str {
 
 // This and the drawing use no port, so that nothing but the command line can change a shop.
 pub fn Story.new(given_name: Name, seed: Int) -> Story uses nothing {
-  name = tidied(given_name)
-  var rng = random.stream(hash(plain(name)), seed)
+  name = wording.tidied(given_name)
+  var rng = random.stream(hash(wording.plain(name)), seed)
 
   // These are picked in a fixed order, since any other would give everyone a different shop.
   need = pick(edit rng, Need.all)
@@ -211,37 +135,4 @@ test "the name and the seed each change who comes in" {
 test "every need comes up" {
   needs = List.filled_by(200, seed => Story("Ada", seed).need)
   expect Need.all.all(need => needs.has(need))
-}
-
-test "a name has to be visible, and on one line" {
-  expect not is_name(
-    each("", " ", "\u{200b}\u{a0}", "\u{2800}\u{1d159}", "Ada\nFinch", "Ada\u{ffff}")
-  )
-  expect not is_name(system.decode_file_name([0x41, 0xff]))
-  expect is_name(each("A", "影", " <Ada> & 'Co' "))
-}
-
-test "what's left of a pasted picture or annotation isn't a name" {
-  expect not is_name(each("\u{fffc}", "\u{fff9}\u{fffa}\u{fffb}"))
-}
-
-test "any one letter or digit is a name, but for Hangul's four blank fillers" {
-  for code in 0..0x110000 {
-    c = Char.of(u32(code)) else continue
-    if unicode.is_letter(c) or unicode.is_digit(c) {
-      expect is_name("{c}") == (code is not 0x115f | 0x1160 | 0x3164 | 0xffa0)
-    }
-  }
-}
-
-// Refusing every name would keep `is_name`'s claim, so this checks that it refuses no more than it
-// should. U+10FE80 to U+10FEFF are how an argument's stray bytes arrive.
-test "any character may be in a name, but for controls, line breaks and what isn't text" {
-  set_time_limit(120s)
-  for code in 0..0x110000 {
-    c = Char.of(u32(code)) else continue
-    is_refused = unicode.category(c).label is "Cc" | "Zl" | "Zp"
-      or code is 0xfffe | 0xffff | 0x10fe80..=0x10feff
-    expect is_name("A{c}") != is_refused
-  }
 }
