@@ -1,9 +1,68 @@
-// How wide Latin writing is in Arial, and in Liberation Sans, which has the same widths.
+// Measures and draws writing in the viewer's font, which can't be known. So a text's size and
+// breaks go by a count of its characters. Each line is then drawn as wide as it would be in Arial,
+// if that's known.
+import markup
 import unicode
+import ./bidi
+import ./chalk { Chalk }
+import ./passage { Layout, Line, Passage, Word }
+import ./sketch { Frame }
+import ./svg
+import ./wording
 
-// Widths are in hundredths of the font's size, to the nearest two, as Chromium measures them. Where
-// Liberation Sans lacks a rare letter, the width is that of DejaVu Sans. An accented letter is only
-// here if its accent changes its width.
+// What's set aside for a narrow character and for a space, at a size of 1.
+const column: F64 = 0.75
+const gap: F64 = 0.4
+
+// A font's size is given in tenths of the writing's.
+const usual_font_size: F64 = 13
+
+// The capitals of the common sans-serif fonts are from this share of the font's size up to 0.73.
+const shortest_capital: F64 = 0.68
+
+pub fn measure(words: [Word]) -> Passage {
+  estimates = words.map(word => estimated_width(word.text))
+  Passage { medium: :font, words, widths: estimates, gap, gap_after_hyphen: 0 }
+}
+
+fn estimated_width(word: Str) -> F64 {
+  gaps = word.char_list().count(wording.is_no_break_space)
+  F64(max(unicode.display_width(word) - gaps, 1)) * column + F64(gaps) * gap
+}
+
+// `start_of` says where a line begins, given its row and its width in millimeters. A font's
+// capitals are usually a little shorter than chalk's, so it's enlarged if they'd be under
+// `smallest`.
+pub fn draw(layout: Layout, smallest: F64, color: Chalk, start_of: fn(Int, F64) -> Frame) -> Html {
+  Layout { passage, lines, size, room } = layout
+  font_size = max(usual_font_size, (10 * smallest / (size * shortest_capital)).ceil())
+  text = passage.text()
+  direction = bidi.direction_of(text)
+  var marks = List<Html>()
+  for row, ordered in bidi.in_order(text, lines.map(line => line.text)) {
+    width = drawn_width(lines[row], font_size / 10, room / size)
+    length = width * 10
+
+    // The line is anchored by its middle, which is in the same place whichever way it runs.
+    element: Html = """
+      <text aria-label='{lines[row].text}' x='{(length / 2).to_fixed(2)}' text-anchor='middle' direction='{direction.name}' font-family='sans-serif' font-size='{font_size}' fill='{color.color}' textLength='{length.to_fixed(2)}' lengthAdjust='spacingAndGlyphs'>{ordered}</text>
+      """
+    marks.push(svg.placed(start_of(row, width * size).scaled(size / 10, -size / 10), element))
+  }
+
+  "{marks}"
+}
+
+// A line has its own width if that's known, and is only squeezed if there's no room. All of these
+// lengths are at a size of 1.
+fn drawn_width(line: Line, em: F64, room: F64) -> F64 {
+  width_of(line.text, column / em).map(ems => min(ems * em, room)) else line.width
+}
+
+// These are Arial's widths, and Liberation Sans has the same. They're in hundredths of the font's
+// size, to the nearest two, as Chromium measures them. Where Liberation Sans lacks a rare letter,
+// the width is that of DejaVu Sans. An accented letter is only here if its accent changes its
+// width.
 const characters_by_width: List<(Int, Text)> = [
   (8, "\u{31b}"),
   (14, "\u{202f}"),
@@ -77,7 +136,7 @@ fn width_of_char(c: Char) -> F64? {
 
 // Returns a share of the font's size. Anything unknown in a Latin line, such as an emoji, counts as
 // `guess` for each of its columns. A line that's all in other scripts has no known width.
-pub fn width_of(line: Str, guess: F64) -> F64? {
+fn width_of(line: Str, guess: F64) -> F64? {
   var total: F64 = 0, is_all_known = true
   for sign in unicode.graphemes(line) {
     letters = sign.char_list()
