@@ -5,13 +5,10 @@ import ./chalk { Chalk }
 import ./font
 import ./handwriting
 import ./passage { Layout, Passage, line_spacing, words_of }
-import ./sketch { Frame, Stroke, vec }
-import ./svg
-
-const overhang: F64 = 0.6  // An ordinary accent may go this many millimeters outside its space.
+import ./sketch { Frame, vec }
 
 // If any of the text is outside the chalk alphabet, it's all set in the font.
-fn measure(text: Str, at_hyphens: Bool = false) -> Passage {
+pub fn measure(text: Str, at_hyphens: Bool = false) -> Passage {
   words = words_of(text, at_hyphens)
   handwriting.measure(words) else font.measure(words)
 }
@@ -56,73 +53,11 @@ pub fn paragraph(
 }
 
 // Writes lines one under another, centered on the frame's origin.
-fn block(frame: Frame, layout: Layout, color: Chalk, smallest: F64 = 0) -> Html {
+pub fn block(frame: Frame, layout: Layout, color: Chalk, smallest: F64 = 0) -> Html {
   draw(layout, smallest, color, (row, width) => {
     baseline = (F64(layout.lines.size) / 2 - F64(row)) * line_spacing - 1.25
     frame.moved(-width / 2, baseline * layout.size)
   })
-}
-
-// Like `paragraph`, for a name that someone else chose. It's broken at hyphens too, if that makes
-// it larger. A font can pile accents up without limit, so any ink that strays from the space is cut
-// off.
-pub fn fenced(
-  id: Literal,
-  frame: Frame,
-  text: Str,
-  largest: F64,
-  width: F64,
-  height: F64,
-  color: Chalk,
-) -> Html {
-  var passage = measure(text), size = passage.fit(largest, width, height)
-  if text.has('-') {
-    hyphenated = measure(text, at_hyphens: true)
-    hyphenated_size = hyphenated.fit(largest, width, height)
-    if hyphenated_size > size {
-      passage = hyphenated
-      size = hyphenated_size
-    }
-  }
-
-  svg.clipped(id, fence(frame, width, height), block(frame, passage.laid_out(size, width), color))
-}
-
-fn fence(frame: Frame, width: F64, height: F64) -> List<Stroke> {
-  frame.scaled(width / 2 + overhang, height / 2 + overhang).strokes("-1,-1 1,-1 1,1 -1,1 z")
-}
-
-// A place for writing that has to stay large enough to read.
-pub data Space { width: F64, height: F64, largest: F64, smallest: F64 }
-
-// Returns none if the text is too long. It's only broken at hyphens if it can't fit otherwise.
-fn Space.passage_for(self, text: Str) -> Passage? {
-  for at_hyphens in [false, true] {
-    passage = measure(text, at_hyphens)
-    if passage.fits(@smallest, @width, @height) { return passage }
-  }
-
-  none
-}
-
-pub fn Space.holds(self, text: Str) -> Bool { @passage_for(text) is not none }
-
-// Like `paragraph`, for text that someone else may have chosen. Only a font's ink can stray, so
-// chalk has no fence.
-pub fn Space.write(self, id: Literal, frame: Frame, text: Str, color: Chalk) -> Html {
-  require @holds(text)
-
-  passage = @passage_for(text) else panic("the space holds it")
-
-  // The sizes that are tried may step past the smallest, which is known to fit.
-  size = max(passage.fit(@largest, @width, @height), @smallest)
-
-  layout = passage.laid_out(size, @width)
-  lines = block(frame, layout, color, @smallest)
-  match layout.passage.medium {
-    :chalk => lines
-    :font => svg.clipped(id, fence(frame, @width, @height), lines)
-  }
 }
 
 test "what the chalk alphabet lacks is set in a font" {

@@ -1,8 +1,8 @@
 // What the giver chose, and how that changes the story that was dealt.
 import ./customer { Build, Customer, Hat, Height, Outfit }
-import ./lettering { Space }
 import ./needs { Need }
 import ./portrait { Coat, Feature, Looks, Skin, Trim }
+import ./space { Space }
 import ./story { Story, shelving_in }
 import ./ticket { note_space, reason_space }
 import ./wording

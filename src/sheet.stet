@@ -8,6 +8,7 @@ import ./net { Fold, Panel, Piece, hinge_of }
 import ./sketch { Frame, Stroke, vec }
 import ./pieces
 import ./slide
+import ./space { Space }
 import ./story { Story }
 import ./svg
 import ./ticket
@@ -58,6 +59,8 @@ table meaning_of(fold: Fold) -> Str {
   :mountain => "fold away"
 }
 
+const caption_space = Space { content: :any_name, width: 88, height: 4, largest: 2.2 }
+
 // This goes in the waste paper beside the counter.
 fn key(story: Story) -> List<Html> {
   at = Frame.upright(vec(74, 230))
@@ -66,7 +69,7 @@ fn key(story: Story) -> List<Html> {
     lettering.centered(Frame.upright(vec(54, 215.6)), "Seed {story.seed}, for", 2.2, :slate),
 
     // The name is set apart from the seed, since it may run from right to left.
-    lettering.fenced("caption", Frame.upright(vec(54, 219)), story.name, 2.2, 88, 4, :slate),
+    caption_space.write("caption", Frame.upright(vec(54, 219)), story.name, :slate),
     cut_line(at.strokes("0,0 22,0")),
     lettering.write(at.moved(0, -3.6), "cut", 2, :slate),
   ]

@@ -4,20 +4,22 @@ import ./chalk { Chalk, line, rub, shape }
 import ./floor
 import ./geometry
 import ./holes
-import ./lettering { Space, centered, paragraph }
+import ./lettering { centered, paragraph }
 import ./needs
 import ./sketch { Frame, Vec, vec }
 import ./slide { Patch, reason_area }
+import ./space { Space }
 import ./story { Story }
 import ./svg
 
-pub const note_space = Space { width: 22.5, height: 30, largest: 2.8, smallest: 1.6 }
+const name_space = Space { content: :any_name, width: 23, height: 10.4, largest: 3.4 }
+pub const note_space = Space { content: :own_words, width: 22.5, height: 30, largest: 2.8 }
 
 pub const reason_space = Space {
+  content: :own_words,
   width: F64(reason_area.right - reason_area.left) / F64(geometry.mm),
   height: F64(reason_area.bottom - reason_area.top) / F64(geometry.mm),
   largest: 2,
-  smallest: 1.6,
 }
 
 pub fn draw(story: Story) -> Html {
@@ -96,7 +98,7 @@ fn stub(story: Story) -> Html {
     line(at, "@-2.6,35.4,1 | @2.2,35.4,1 | @-.2,33.4,1", :yellow, 0.5),
     centered(at.moved(0, 27.2), "No. {story.ticket_number}", 3),
     centered(at.moved(0, 21.4), "the shadow of", 1.8, :gray),
-    lettering.fenced("name", at.moved(0, 15.2), story.name, 3.4, 23, 10.4, :yellow),
+    name_space.write("name", at.moved(0, 15.2), story.name, :yellow),
     centered(at.moved(0, 7.4), "Lent {needs.money(story.pence_lent)}", 1.9),
     note_space.write("note", at.moved(0, -10.2), story.note, :white),
     lettering.write(at.moved(-10.6, -31), "pull to pawn", 1.9, :rose),
