@@ -1,9 +1,9 @@
 // The customer's silhouette, which is put together from parts. Each part is drawn for the right
 // half, from the floor upward, and is mirrored for the left.
 import random
+import ./darkness { is_near_reason }
 import ./geometry { Point }
 import ./sketch { Frame, Stroke, Vec, vec }
-import ./slide { reason_area }
 
 // `profile` runs from the ankle to the waist. `inseam` is the height of the gap between the legs.
 pub table Outfit | inseam: F64 | profile: Str {
@@ -87,31 +87,29 @@ fn Customer.instep(self) -> F64 { max(1.6, @stance()) }
 // Returns how much longer than usual the shoe is drawn, so that its heel is wide enough.
 pub fn Customer.toe_room(self) -> F64 { max(0, @stance() + narrowest_heel / @scale().x - 7.3) }
 
-// At any scale narrower than this, the floor between a waving hand and a sou'wester is too thin.
-const narrowest_wave: F64 = 0.66
-
 // Returns the frames that the left arm and the right are drawn in.
 pub fn Customer.arm_frames(self) -> (Frame, Frame) {
   (@arm_frame(@frame().mirrored(), @left_arm), @arm_frame(@frame(), @right_arm))
 }
 
 fn Customer.arm_frame(self, side: Frame, arm: Arm) -> Frame {
-  if arm == :waving and @hat == :sou_wester {
-    return from_shoulder(side, max(1, narrowest_wave / @scale().x), 1)
-  }
+  @clear_of_reason(@clear_of_brim(side, arm), arm)
+}
 
-  // A grown-up's hand is above the reason, but a child's may be level with it.
+// At any scale narrower than this, the floor between a waving hand and a sou'wester is too thin.
+const narrowest_wave: F64 = 0.66
+
+fn Customer.clear_of_brim(self, side: Frame, arm: Arm) -> Frame {
+  if arm != :waving or @hat != :sou_wester { return side }
+  from_shoulder(side, max(1, narrowest_wave / @scale().x), 1)
+}
+
+// A grown-up's hand is above the reason, but a child's may be level with it, so that arm shrinks.
+fn Customer.clear_of_reason(self, side: Frame, arm: Arm) -> Frame {
   edge = @waist_to_shoulder(arm)
   var frame = side
   while edge.any(at => is_near_reason(frame.place(at))) { frame = from_shoulder(frame, 0.99, 0.99) }
   frame
-}
-
-// The shadow's border reaches 2.3 mm past the hole, and a line of writing may start 0.6 mm before
-// its space. The customer is always above that space or to its left.
-fn is_near_reason(at: Vec) -> Bool {
-  gap = Vec.of(reason_area.corners()[0]) - vec(0.6, 0) - at
-  vec(max(gap.x, 0), max(gap.y, 0)).length() < 2.4
 }
 
 // Scales a frame, and leaves the shoulder where it was.

@@ -1,10 +1,11 @@
 // What the giver chose, and how that changes the story that was dealt.
 import ./customer { Build, Customer, Hat, Height, Outfit }
+import ./darkness { reason_space }
 import ./needs { Need }
 import ./portrait { Coat, Feature, Looks, Skin, Trim }
 import ./space { Space }
 import ./story { Story, shelving_in }
-import ./ticket { note_space, reason_space }
+import ./ticket { note_space }
 import ./wording
 
 // Whatever is none is left as it was dealt.

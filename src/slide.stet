@@ -52,9 +52,6 @@ pub table Opening | bounds: Rect {
   basket          | Rect { left: 47 * mm, top: 66 * mm, right: 85 * mm, bottom: 87 * mm }
 }
 
-// The part of the ticket, beside the shadow, where the reason for the loan is written.
-pub const reason_area = Rect { left: 7050, top: 5060, right: 8750, bottom: 6260 }
-
 // The four pictures on the ticket, with the hole and the pull that each one is for.
 pub table Patch | opening: Opening | pull: Int {
   darkness      | :shadow          | 0

@@ -1,3 +1,4 @@
+import ./darkness
 import ./ticket
 
 test "all that the broker writes fits the ticket, so the giver may give it back" {
@@ -7,5 +8,5 @@ test "all that the broker writes fits the ticket, so the giver may give it back"
     }
   }
 
-  expect Need.all.all(need => ticket.reason_space.holds(need.reason))
+  expect Need.all.all(need => darkness.reason_space.holds(need.reason))
 }

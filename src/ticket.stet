@@ -1,26 +1,20 @@
 // What's printed on the ticket, as it lies when it's pushed in.
 import markup
 import ./chalk { Chalk, line, rub, shape }
+import ./darkness
 import ./floor
 import ./geometry
 import ./holes
 import ./lettering { centered, paragraph }
 import ./needs
 import ./sketch { Frame, Vec, vec }
-import ./slide { Patch, reason_area }
+import ./slide { Patch }
 import ./space { Space }
 import ./story { Story }
 import ./svg
 
 const name_space = Space { content: :any_name, width: 23, height: 10.4, largest: 3.4 }
 pub const note_space = Space { content: :own_words, width: 22.5, height: 30, largest: 2.8 }
-
-pub const reason_space = Space {
-  content: :own_words,
-  width: F64(reason_area.right - reason_area.left) / F64(geometry.mm),
-  height: F64(reason_area.bottom - reason_area.top) / F64(geometry.mm),
-  largest: 2,
-}
 
 pub fn draw(story: Story) -> Html {
   edge = [svg.closed(slide.ticket_outline())]
@@ -34,7 +28,7 @@ pub fn draw(story: Story) -> Html {
 // pull.
 fn paint(patch: Patch, story: Story) -> Html {
   picture = match patch {
-    :darkness => darkness(story)
+    :darkness => darkness.draw(holes.shadow_of(story.customer).edge, story.reason)
     :floorboards => floor.boards(story)
     :empty_basket => empty_basket(holes.basket_frame())
     :purchase => purchase(holes.basket_frame(), story)
@@ -48,22 +42,6 @@ fn paint(patch: Patch, story: Story) -> Html {
 
   moved = Frame { origin: Vec.of(geometry.Point { x: -patch.pull, y: 0 }) }
   svg.clipped(patch.name, [svg.around(patch.area())], svg.placed(moved, "{picture}{grain}"))
-}
-
-// This comes out of the shop with the ticket, so it's chalked round to show whose shadow it is. The
-// chalk keeps its distance from the hole, and the last coat of soot makes sure of that.
-fn darkness(story: Story) -> Html {
-  edge = [svg.closed(holes.shadow_of(story.customer).edge)]
-  border = 2 * F64(slide.slack) / F64(geometry.mm)
-  marks = [
-    svg.fill([svg.around(Patch.darkness.area())], Chalk.slate.color),
-    reason_space.write("reason", Frame.upright(Vec.center_of(reason_area)), story.reason, :yellow),
-    svg.line(edge, Chalk.white.color, border + 0.6, 0.8),
-    svg.line(edge, Chalk.soot.color, border),
-    svg.fill(edge, Chalk.soot.color),
-  ]
-
-  "{marks}"
 }
 
 fn empty_basket(at: Frame) -> Html {
