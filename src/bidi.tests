@@ -1,6 +1,6 @@
 // test/reading_order.py compares whole lines with Chromium's. It can't see which way a lone bracket
 // faces, which these levels decide.
-import ./printout { without_direction_codes }
+import ./helpers/printout { without_direction_codes }
 
 test direction_of {
   "Łucja"         => :ltr

@@ -1,7 +1,8 @@
 // Rules 3 and 4, in real card. These tests fold the finished sheet along its printed lines, with
 // the middle of the card where thin paper would be, and half of its thickness on either side.
-import ./folding { Extent, Model, Spot, box, middle, printed, spot }
-import ./printout { is_inside, on_floor }
+import ./folding { Extent, Model, Spot, printed, spot }
+import ./helpers/plane { box, is_inside, middle }
+import ./helpers/printout { on_floor }
 import ./sketch { Frame, vec }
 
 const cards: List<F64> = [0.18, 0.19, 0.2, 0.21, 0.22, 0.23, 0.24, 0.25]

@@ -1,4 +1,4 @@
-import ./raster { bounds }
+import ./helpers/plane { bounds, distance_to_line }
 import ./sketch { Vec }
 import ./slide { Opening }
 
@@ -101,12 +101,6 @@ test "no customer's cuts touch or cross" {
   }
 }
 
-fn distance_to_edge(at: Vec, from: Vec, to: Vec) -> F64 {
-  (edge, offset) = (to - from, at - from)
-  along = (offset.x * edge.x + offset.y * edge.y) / (edge.x * edge.x + edge.y * edge.y)
-  (offset - edge * along.clamp(0, 1)).length()
-}
-
 // Places that are far apart along the cut but close on the paper would be a thin neck or a sliver.
 test "no customer has a neck or a gap under 2 mm wide, but for tips under 6 mm long" {
   set_time_limit(120s)
@@ -121,7 +115,7 @@ test "no customer has a neck or a gap under 2 mm wide, but for tips under 6 mm l
       for j, from in points {
         (to_start, to_end) = ((along[i] - along[j]).abs(), (along[i] - along[j + 1]).abs())
         if min(min(to_start, to_end), along[points.size] - max(to_start, to_end)) > 12 {
-          expect distance_to_edge(at, from, points[(j + 1) % points.size]) >= 2
+          expect distance_to_line(at, from, points[(j + 1) % points.size]) >= 2
         }
       }
     }
@@ -136,7 +130,7 @@ test "each leg, and the gap between them, is at least 2 mm wide all the way down
     for leg in [inside[..3], inside[4..]] {
       expect leg.size == 3 and leg.all(at => upright(at).x.abs() >= 1)
       for i in 1..3 {
-        expect around.all(point => distance_to_edge(Vec.of(point), leg[i - 1], leg[i]) >= 2)
+        expect around.all(point => distance_to_line(Vec.of(point), leg[i - 1], leg[i]) >= 2)
       }
     }
   }

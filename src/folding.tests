@@ -1,10 +1,11 @@
 // Rules 3, 4 and 5, on the finished sheet. These tests follow its key and fold along its lines, as
 // a person would. They know nothing of net.stet, so they don't share its idea of a fold.
 import ./geometry { Rect }
-import ./printout { Mark, Printout, is_inside, on_floor, on_ticket }
+import ./helpers/plane { box, is_inside, middle }
+import ./helpers/printout { Mark, Printout, on_floor, on_ticket }
 import ./sheet
+import ./sketch { Stroke, Vec, vec }
 import ./slide { Opening }
-import ./sketch { Frame, Stroke, Vec, vec }
 import ./story { Story }
 
 // Returns the line in the key that's nearest to these words.
@@ -80,10 +81,6 @@ fn Flap.turned(self, at: Spot) -> Spot {
   Spot { x: at.x + shift.x, y: at.y + shift.y, z: reach * angle.sin() + at.z * angle.cos() }
 }
 
-pub fn middle(points: [Vec]) -> Vec {
-  vec(points.sum(at => at.x), points.sum(at => at.y)) / F64(points.size)
-}
-
 // Where a convex area of the sheet is once it's folded, and which way its printed side faces.
 pub data Extent { low: Spot, high: Spot, facing: Spot }
 
@@ -121,12 +118,6 @@ fn in_shop(flaps: [Flap], area: [Vec]) -> Extent {
 }
 
 fn Printout.in_shop(self, area: [Vec]) -> Extent { in_shop(@flaps(in_floor), area) }
-
-pub fn box(frame: Frame, left: F64, top: F64, right: F64, bottom: F64) -> Stroke {
-  [vec(left, top), vec(right, top), vec(right, bottom), vec(left, bottom)].map(
-    at => frame.place(at)
-  )
-}
 
 const up = spot(0, 0, 1)
 const down = spot(0, 0, -1)

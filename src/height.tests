@@ -2,9 +2,9 @@
 // them and their shadow.
 import ./chalk { Chalk }
 import ./customer { Height, size_within, upright }
+import ./helpers/printout { Mark, Printout, on_floor, on_ticket }
 import ./order { Order }
 import ./preview
-import ./printout { Mark, Printout, on_floor, on_ticket }
 import ./sheet
 import ./sketch { Frame, Stroke, Vec, vec }
 import ./story { Story }

@@ -1,8 +1,8 @@
 // How a name is broken into lines on the ticket, and how large that lets it be.
 import unicode
+import ./helpers/plane { bounds, is_inside }
+import ./helpers/printout { Mark, Printout, on_ticket }
 import ./lettering
-import ./printout { Mark, Printout, is_inside, on_ticket }
-import ./raster { bounds }
 import ./sketch { Frame, vec }
 import ./story { Story }
 import ./svg

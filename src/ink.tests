@@ -1,10 +1,11 @@
 // Rule 2, on the finished sheet. These tests lay the printed holes over the printed ticket.
 import ./customer { Customer, Height, customers_at, every_customer }
+import ./helpers/plane { bounds, is_inside }
+import ./helpers/printout { Printout, on_floor, on_ticket }
+import ./helpers/raster { Raster }
 import ./holes
 import ./needs { Need }
 import ./order { Order }
-import ./printout { Printout, is_inside, on_floor, on_ticket }
-import ./raster { Raster, bounds }
 import ./sheet
 import ./sketch { Stroke, Vec, vec }
 import ./story { Story }

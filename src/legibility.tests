@@ -1,9 +1,10 @@
 // The other tests read the sheet's words from their labels. These check that a person can read them
 // from the ink.
 import ./glyphs
+import ./helpers/plane { bounds }
+import ./helpers/printout { Printout }
+import ./helpers/raster { Raster }
 import ./lettering
-import ./printout { Printout }
-import ./raster { Raster, bounds }
 import ./sheet
 import ./sketch { Frame, Stroke, vec }
 import ./story { Story }

@@ -1,8 +1,8 @@
 // Rule 8: what the broker's note says of the shelves or my hat is true of the shop that I fold.
 import ./customer { Hat }
+import ./helpers/printout { Printout, on_floor, on_ticket }
 import ./order { Order }
 import ./preview
-import ./printout { Printout, on_floor, on_ticket }
 import ./sheet
 import ./story { Story }
 import ./svg

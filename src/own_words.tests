@@ -2,12 +2,12 @@
 // mm tall, or I'm refused.
 import ./chalk { Chalk }
 import ./customer { customers_at }
-import ./holes
 import ./hyphens { size_of, spells }
+import ./helpers/plane { distance_to_line, is_inside }
+import ./helpers/printout { Mark, Printout, on_ticket }
+import ./holes
 import ./lettering
 import ./order { Order, Refusal }
-import ./printout { Mark, Printout, is_inside, on_ticket }
-import ./raster { distance_to_line }
 import ./sheet
 import ./sketch { Frame, Stroke, Vec, vec }
 import ./story { Story }

@@ -1,7 +1,8 @@
 // Paints a printout's marks as a viewer would, so that a test can see which ink ends up on top.
 // test/ink.py asks the same questions of Chromium.
+import ../sketch { Stroke, Vec, vec }
+import ./plane { bounds, distance_to_line }
 import ./printout { Mark, Printout }
-import ./sketch { Stroke, Vec, vec }
 
 const dots_per_mm: F64 = 5
 
@@ -22,16 +23,6 @@ pub fn Raster.new(printout: Printout, points: [Vec], margin: F64) -> Raster {
   }
 
   raster
-}
-
-pub fn bounds(points: [Vec], margin: F64) -> (Vec, Vec) {
-  var low = vec(F64.infinity(), F64.infinity()), high = low * -1
-  for at in points {
-    low = vec(min(low.x, at.x), min(low.y, at.y))
-    high = vec(max(high.x, at.x), max(high.y, at.y))
-  }
-
-  (low - vec(margin, margin), high + vec(margin, margin))
 }
 
 // Returns the dots that can be seen through a hole.
@@ -122,13 +113,6 @@ fn Raster.stroked(self, strokes: [Stroke], radius: F64) -> List<Bool> {
   }
 
   inked
-}
-
-pub fn distance_to_line(at: Vec, from: Vec, to: Vec) -> F64 {
-  (line, offset) = (to - from, at - from)
-  if from == to { return offset.length() }
-  along = (offset.x * line.x + offset.y * line.y) / (line.x * line.x + line.y * line.y)
-  (offset - line * along.clamp(0, 1)).length()
 }
 
 fn dashed(stroke: Stroke, pattern: [F64]) -> List<Stroke> {

@@ -1,6 +1,7 @@
 // Reads a finished SVG back as marks on paper, so that a test can judge what's really printed. It
 // panics at anything that it doesn't know, since that might change how the marks look.
-import ./sketch { Frame, Stroke, Vec, vec }
+import ../sketch { Frame, Stroke, Vec, vec }
+import ./plane { is_inside, middle }
 
 // Where the floor's and the ticket's own measurements start, as they lie on the sheet.
 pub const on_floor = Frame { origin: vec(104, 72) }
@@ -175,18 +176,6 @@ pub fn Printout.words_in(self, edge: [Vec]) -> Text {
     .filter(mark => mark.words != "" and mark.points().all(at => is_inside(at, edge)))
     .map(mark => mark.words)
     .join(" ")
-}
-
-pub fn is_inside(at: Vec, edge: [Vec]) -> Bool {
-  var is_in = false
-  for i, from in edge {
-    to = edge[(i + 1) % edge.size]
-    if (from.y < at.y) != (to.y < at.y) {
-      if at.x < from.x + (to.x - from.x) * (at.y - from.y) / (to.y - from.y) { is_in = not is_in }
-    }
-  }
-
-  is_in
 }
 
 test "a mark is read with its groups' moves, label, layer and clip" {
