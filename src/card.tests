@@ -1,8 +1,8 @@
 // Rules 3 and 4, in real card. These tests fold the finished sheet along its printed lines, with
 // the middle of the card where thin paper would be, and half of its thickness on either side.
-import ./folding { Extent, Model, Spot, printed, spot }
+import ./folding { Extent, Model, Spot, any_shop, spot }
 import ./helpers/plane { box, is_inside, middle }
-import ./helpers/printout { on_floor }
+import ./helpers/printout { on_floor, printed }
 import ./sketch { Frame, vec }
 
 const cards: List<F64> = [0.18, 0.19, 0.2, 0.21, 0.22, 0.23, 0.24, 0.25]
@@ -60,7 +60,7 @@ fn are_one_bend(one: Block, other: Block, card: F64) -> Bool {
 test "with the floor flat and every crease square, no card is in the way of any other" {
   set_time_limit(120s)
   card = each(cards)
-  blocks = blocks_of(Model(printed(), card), card)
+  blocks = blocks_of(Model(printed(any_shop), card), card)
   expect blocks.size > 50
   for i, one in blocks {
     clashes = blocks[..i].filter(other => {
@@ -76,7 +76,7 @@ test "with the floor flat and every crease square, no card is in the way of any 
 test "every tab reaches its mate, and is never short of it" {
   set_time_limit(120s)
   card = each(cards)
-  model = Model(printed(), card)
+  model = Model(printed(any_shop), card)
   wall = model.extent(box(on_floor, 2, -5, 90, 0))
   behind_wall = Extent { ..wall, facing: wall.facing * -1 }
   for letter in ["A", "B", "C", "D", "E", "F", "G"] {
@@ -103,7 +103,7 @@ fn ticket_heights(model: Model, card: F64) -> List<F64> {
 test "nothing is in the ticket's way along its travel, with half a millimeter to spare each side" {
   set_time_limit(120s)
   card = each(cards)
-  model = Model(printed(), card)
+  model = Model(printed(any_shop), card)
   blocks = blocks_of(model, card)
   for z in ticket_heights(model, card) {
     for pull in 0..=43 {
@@ -128,7 +128,7 @@ fn is_blocked(blocks: [Block], x: F64, y: F64, z: F64, card: F64) -> Bool {
 test "the ticket meets card within 0.05 mm of both ends of its travel, and 0.8 mm to each side" {
   set_time_limit(120s)
   card = each(cards)
-  model = Model(printed(), card)
+  model = Model(printed(any_shop), card)
   blocks = blocks_of(model, card)
   for z in ticket_heights(model, card) {
     for y in 2..=93 { expect is_blocked(blocks, -0.05, F64(y), z, card) }

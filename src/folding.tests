@@ -2,7 +2,7 @@
 // a person would. They know nothing of net.stet, so they don't share its idea of a fold.
 import ./geometry { Rect }
 import ./helpers/plane { box, is_inside, middle }
-import ./helpers/printout { Mark, Printout, on_floor, on_ticket }
+import ./helpers/printout { Mark, Printout, on_floor, on_ticket, printed }
 import ./sheet
 import ./sketch { Stroke, Vec, vec }
 import ./slide { Opening }
@@ -125,10 +125,11 @@ const forward = spot(0, 1, 0)
 const backward = spot(0, -1, 0)
 const rightward = spot(1, 0, 0)
 
-pub fn printed(seed: Int = 7) -> Printout { Printout(sheet.draw(Story("Ada", seed))) }
+// All sheets share their folds and marks, so this one stands for the rest.
+pub const any_shop = Story("Ada", 7)
 
 test "the key tells its three lines apart, and explains every cut and fold" {
-  printout = printed()
+  printout = printed(any_shop)
   samples = (["cut"] + Turn.all.map(turn => turn.meaning)).map(words => printout.sample_for(words))
   for mark in samples + printout.layer("cuts") + printout.layer("folds") {
     expect samples.count(sample => looks_like(mark, sample)) == 1
@@ -143,14 +144,14 @@ test "the key tells its three lines apart, and explains every cut and fold" {
 }
 
 test "every printed crease runs right across a piece, but for the two at the heels" {
-  printout = printed()
+  printout = printed(any_shop)
   expect printout.flaps(in_floor).size == 10
   expect printout.flaps(in_counter_front).size == 5
   expect Turn.all.sum(turn => printout.lines_for(turn.meaning).size) == 10 + 5 + 2
 }
 
 test "the printed folds raise both walls, with their pictures facing the room" {
-  printout = printed()
+  printout = printed(any_shop)
   expect printout.in_shop(box(on_floor, 0, 0, 92, 96))
     == Extent { low: spot(0, 0, 0), high: spot(92, 96, 0), facing: up }
   expect printout.in_shop(box(on_floor, 0, -64, 92, 0))
@@ -167,7 +168,7 @@ fn in_proofs(low: (Int, Int, Int), high: (Int, Int, Int), facing: Spot) -> Exten
 }
 
 test "the printed folds make the sleeve that the ticket is proved to slide in" {
-  printout = printed()
+  printout = printed(any_shop)
   Rect { left, top, right, bottom } = slide.sleeve
   (width, depth, stop) = (slide.floor.right, slide.floor.bottom, slide.stop_width)
   base = -slide.sleeve_height
@@ -194,7 +195,7 @@ test "the printed folds make the sleeve that the ticket is proved to slide in" {
 }
 
 test "the printed ticket is the one in the proofs, at its true size and not mirrored" {
-  page = sheet.draw(Story("Ada", 7))
+  page = sheet.draw(any_shop)
   expect page.cut('>').0.contains(`width="210mm" height="279mm" viewBox="0 0 210 279"`)
   cut = Printout(page).piece_around(on_ticket.place(vec(5, 50)))
   expect cut.map(at => at.exact())
@@ -203,7 +204,7 @@ test "the printed ticket is the one in the proofs, at its true size and not mirr
 
 test "the printed heels join the ends of the customer's cuts, and stand them up" (seed: Int) {
   set_time_limit(120s)
-  printout = printed(seed)
+  printout = printed(Story("Ada", seed))
   [around, between_legs] = printout.lines_for("cut").filter(cut => cut.first() != cut.last())
     else panic("expected two cuts that free nothing")
   heels = printout.lines_for("fold toward you")
@@ -217,7 +218,7 @@ test "the printed heels join the ends of the customer's cuts, and stand them up"
 test "the printed holes are within the floor that the ticket is proved to fill" (seed: Int) {
   set_time_limit(120s)
   floor_edge = box(on_floor, 0.1, 0.1, 91.9, 95.9)
-  [around, between_legs, basket] = printed(seed)
+  [around, between_legs, basket] = printed(Story("Ada", seed))
       .lines_for("cut")
       .filter(cut => cut.any(at => is_inside(at, floor_edge)))
     else panic("expected three cuts in the floor")
@@ -317,7 +318,7 @@ fn Printout.footprint(self, letter: Str, mate: Extent) -> Extent {
 // card.tests checks that each tab is close enough to its mate to touch it.
 test "each lettered tab folds onto the mark with its letter, with its glue toward the mark" {
   set_time_limit(120s)
-  printout = printed()
+  printout = printed(any_shop)
   letter = each("A", "B", "D", "E", "F", "G")
   landing = Model(printout, 0.25).landing(letter)
   expect printout.footprint(letter, landing) == landing
@@ -325,7 +326,7 @@ test "each lettered tab folds onto the mark with its letter, with its glue towar
 }
 
 test "tab C, which has no mark, folds up behind the back wall, with its glue toward the wall" {
-  printout = printed()
+  printout = printed(any_shop)
   tab = Model(printout, 0.25).tab("C")
   expect printout.words_in(printout.tab("C")) == "C: glue the other side, behind the back wall"
   expect (tab.low, tab.high) == (spot(2, -0.25, -0.6), spot(90, -0.25, 5.4))
@@ -333,7 +334,7 @@ test "tab C, which has no mark, folds up behind the back wall, with its glue tow
 }
 
 test "the sheet has no glue marks but those of the seven tabs" {
-  printout = printed()
+  printout = printed(any_shop)
   tints = printout.layer("directions").filter(mark => mark.kind == :fill)
   expect tints.map(tint => printout.words_in(tint.strokes[0])).sorted() == [
     "A",
@@ -354,7 +355,7 @@ test "the sheet has no glue marks but those of the seven tabs" {
 
 // The ticket lies between the floor and the base, so the printed side of each is out of its reach.
 test "the printed directions send each tab to the right panel, and none to the ticket's side" {
-  printout = printed()
+  printout = printed(any_shop)
   (base, floor) = (box(on_floor, 0, 97, 92, 193), box(on_floor, 0, 0, 92, 96))
   wall = box(on_floor, 0, -64, 92, 0)
   for (letter, panel, words) in [
@@ -374,7 +375,7 @@ test "the printed directions send each tab to the right panel, and none to the t
 }
 
 test "the printed directions give the range of card, and say to crease both lines of a pair" {
-  directions = printed().directions()
+  directions = printed(any_shop).directions()
   expect directions.contains("on card 0.18 to 0.25 mm thick")
   expect directions.contains("Where two run close together, crease both")
 }
@@ -382,7 +383,7 @@ test "the printed directions give the range of card, and say to crease both line
 // C has to go down past the ticket and out behind the wall, and D under the ticket and the base.
 test "the creases of C and D leave three thicknesses of 0.25 mm card for going round the ticket" {
   (letter, with_no_card) = each(("C", 96.0 + 96.0), ("D", 0.0))
-  crease =
-    printed().tab(letter).map(at => at.y - on_floor.origin.y).min() else panic("an empty tab")
+  crease = printed(any_shop).tab(letter).map(at => at.y - on_floor.origin.y).min()
+    else panic("an empty tab")
   expect crease >= with_no_card + 0.75
 }

@@ -2,26 +2,26 @@
 // them and their shadow.
 import ./chalk { Chalk }
 import ./customer { Height, size_within, upright }
-import ./helpers/printout { Mark, Printout, on_floor, on_ticket }
+import ./helpers/printout { Cuts, Mark, Printout, on_floor, on_ticket, printed }
 import ./order { Order }
 import ./preview
-import ./sheet
 import ./sketch { Frame, Stroke, Vec, vec }
 import ./story { Story }
 
-fn printed(order: Order, seed: Int) -> Printout {
-  Printout(sheet.draw(Order { ..order, note: none, why: none }.fill(Story("Ada Finch", seed))))
+// Generated words may be too long, so they're left out.
+fn shop_for(order: Order, seed: Int) -> Story {
+  Order { ..order, note: none, why: none }.fill(Story("Ada Finch", seed))
 }
 
 // Returns the closed edge of the customer, as they're cut.
 fn Printout.customer(self) -> Stroke {
-  [_, _, _, around, between_legs, _] = @layer("cuts")[0].strokes else panic("expected six cuts")
-  around + between_legs.reversed() + [around[0]]
+  edge = @cuts().shadow()
+  edge + [edge[0]]
 }
 
 fn size_on_sheet(height: Height) -> Text {
-  edge = printed(Order { build: :stout, hat: :bun, outfit: :skirt, height }, 7).customer()
-  size = size_within(edge)
+  story = shop_for(Order { build: :stout, hat: :bun, outfit: :skirt, height }, 7)
+  size = size_within(printed(story).customer())
   "{size.y.to_fixed(1)} by {size.x.to_fixed(1)}"
 }
 
@@ -32,11 +32,11 @@ test size_on_sheet {
 }
 
 test "a child's heels are creased from one cut to the other" {
-  printout = printed(Order { height: each(60, 75, 99) }, 7)
-  [_, _, _, around, between, _] = printout.layer("cuts")[0].strokes else panic("expected six cuts")
+  printout = printed(shop_for(Order { height: each(60, 75, 99) }, 7))
+  Cuts { around, between_legs, .. } = printout.cuts()
   valleys = printout.layer("folds")[0].strokes
-  expect valleys.has([around[0], between[0]])
-  expect valleys.has([between[between.size - 1], around[around.size - 1]])
+  expect valleys.has([around[0], between_legs[0]])
+  expect valleys.has([between_legs[between_legs.size - 1], around[around.size - 1]])
 }
 
 fn is_same_line(one: Stroke, other: Stroke) -> Bool {
@@ -68,8 +68,8 @@ test "a child is the same customer on the same spot, and nothing else changes" (
   seed: Int,
 ) {
   set_time_limit(120s)
-  (child, shop) = printed(order, seed).parted()
-  (grown_up, usual_shop) = printed(Order { ..order, height: 100 }, seed).parted()
+  (child, shop) = printed(shop_for(order, seed)).parted()
+  (grown_up, usual_shop) = printed(shop_for(Order { ..order, height: 100 }, seed)).parted()
   expect shop == usual_shop
 
   // Hatching and a line's shake don't shrink, so it's the patches of color that are compared.

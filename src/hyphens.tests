@@ -1,22 +1,17 @@
 // How a name is broken into lines on the ticket, and how large that lets it be.
 import unicode
-import ./helpers/plane { bounds, is_inside }
-import ./helpers/printout { Mark, Printout, on_ticket }
+import ./helpers/plane { bounds }
+import ./helpers/printout { Mark, Printout, on_ticket, printed_ticket }
 import ./lettering
 import ./sketch { Frame, vec }
 import ./story { Story }
-import ./svg
-import ./ticket
 import ./wording { Name }
 
 // The name's place on the ticket. Nothing else is in it.
 pub const name_space = on_ticket.stroke("95,26.8 120,26.8 120,38.7 95,38.7")
 
 // Returns the name's lines, from the top down.
-pub fn lines_of(name: Name) -> List<Mark> {
-  Printout(svg.placed(on_ticket, ticket.draw(Story(name, 7))).xml()).marks
-    .filter(mark => mark.words != "" and mark.points().all(at => is_inside(at, name_space)))
-}
+pub fn lines_of(name: Name) -> List<Mark> { printed_ticket(Story(name, 7)).lines_in(name_space) }
 
 // Returns the height of a capital. A chalk line's ink is compared with that of a large copy.
 pub fn size_of(line: Mark) -> F64 {

@@ -1,12 +1,11 @@
 // Rule 2, on the finished sheet. These tests lay the printed holes over the printed ticket.
 import ./customer { Customer, Height, customers_at, every_customer }
 import ./helpers/plane { bounds, is_inside }
-import ./helpers/printout { Printout, on_floor, on_ticket }
+import ./helpers/printout { Printout, on_floor, on_ticket, printed }
 import ./helpers/raster { Raster }
 import ./holes
 import ./needs { Need }
 import ./order { Order }
-import ./sheet
 import ./sketch { Stroke, Vec, vec }
 import ./story { Story }
 import ./svg
@@ -27,13 +26,6 @@ const errors: List<Vec> = [
   vec(-1.3, 1.3),
   vec(-1.3, -1.3),
 ]
-
-// Returns the edges of the shadow's hole and the basket's, as they're cut.
-fn Printout.holes(self) -> (Stroke, Stroke) {
-  [_, _, _, around, between_legs, basket] =
-    @layer("cuts")[0].strokes else panic("expected six cuts")
-  (around + between_legs.reversed(), basket)
-}
 
 // Returns the part of the ticket that's under a hole, as it lies on the sheet.
 fn under(hole: Stroke, pull: F64, error: Vec = vec(0, 0)) -> Stroke {
@@ -64,14 +56,12 @@ fn is_all_floorboards(dots: [F64]) -> Bool {
   dots.all(dot => 80 < dot < 230) and average(dots) > 190 and dots.any(dot => dot < 130)
 }
 
-fn printed(need: Need) -> Printout {
-  Printout(sheet.draw(Order { bought: need }.fill(Story("Ada", Int(need)))))
-}
+fn shop_that_lent_for(need: Need) -> Story { Order { bought: need }.fill(Story("Ada", Int(need))) }
 
 test "for every purchase, the shadow is all dark until the pull, and then all floorboards" {
   set_time_limit(120s)
-  printout = printed(each(Need.all))
-  (shadow, _) = printout.holes()
+  printout = printed(shop_that_lent_for(each(Need.all)))
+  shadow = printout.cuts().shadow()
   expect printout.views(shadow, pushed_in).all(view => is_all_dark(view))
   expect printout.views(shadow, pulled_out).all(view => is_all_floorboards(view))
 }
@@ -79,8 +69,8 @@ test "for every purchase, the shadow is all dark until the pull, and then all fl
 test "for every purchase, the basket is empty until the pull, and then shows it and names it" {
   set_time_limit(120s)
   need = each(Need.all)
-  printout = printed(need)
-  (_, basket) = printout.holes()
+  printout = printed(shop_that_lent_for(need))
+  basket = printout.cuts().basket
   expect share_of_bright_chalk(printout.seen_through(basket, pushed_in)) < 0.03
   expect printout.words_in(under(basket, pushed_in)) == ""
   expect share_of_bright_chalk(printout.seen_through(basket, pulled_out)) > 0.06
@@ -96,8 +86,8 @@ test "for every purchase, the basket is empty until the pull, and then shows it 
 test "no two purchases look alike in the basket" {
   set_time_limit(120s)
   pictures = Need.all.map(need => {
-    printout = printed(need)
-    printout.without_words().seen_through(printout.holes().1, pulled_out)
+    printout = printed(shop_that_lent_for(need))
+    printout.without_words().seen_through(printout.cuts().basket, pulled_out)
   })
 
   for i, one in pictures {
@@ -110,8 +100,8 @@ test "no two purchases look alike in the basket" {
 
 test "the shadow comes and goes, whatever the seed does to the floorboards" (seed: Int) {
   set_time_limit(120s)
-  printout = Printout(sheet.draw(Story("Ada", seed)))
-  (shadow, _) = printout.holes()
+  printout = printed(Story("Ada", seed))
+  shadow = printout.cuts().shadow()
   expect is_all_dark(printout.seen_through(shadow, pushed_in))
   expect printout.views(shadow, pulled_out).all(view => is_all_floorboards(view))
 }
@@ -119,8 +109,8 @@ test "the shadow comes and goes, whatever the seed does to the floorboards" (see
 test "the shadow comes and goes, whatever I choose" (order: Order, seed: Int) {
   set_time_limit(120s)
   wordy = Order { ..order, note: "Åsa, jiggy! ".repeat(16), why: "Åsa, (jiggy) ".repeat(4) }
-  printout = Printout(sheet.draw(wordy.fill(Story("Ada", seed))))
-  (shadow, _) = printout.holes()
+  printout = printed(wordy.fill(Story("Ada", seed)))
+  shadow = printout.cuts().shadow()
   expect printout.views(shadow, pushed_in).all(view => is_all_dark(view, order.height))
   expect is_all_floorboards(printout.seen_through(shadow, pulled_out))
 }

@@ -2,16 +2,15 @@
 // from the ink.
 import ./glyphs
 import ./helpers/plane { bounds }
-import ./helpers/printout { Printout }
+import ./helpers/printout { Printout, printed }
 import ./helpers/raster { Raster }
 import ./lettering
-import ./sheet
 import ./sketch { Frame, Stroke, vec }
 import ./story { Story }
 
 test "every line of writing stands out from what's behind it, and isn't painted over" {
   set_time_limit(120s)
-  printout = Printout(sheet.draw(Story("Ada Finch", 7)))
+  printout = printed(Story("Ada Finch", 7))
   blank = printout.without_words()
   for line in printout.marks.filter(mark => mark.words != "") {
     points = line.points()
@@ -26,9 +25,7 @@ test "every line of writing stands out from what's behind it, and isn't painted 
 }
 
 test "a short name is written at least 3 mm tall" {
-  [name] = Printout(sheet.draw(Story("Ada", 7)))
-      .layer("pictures")
-      .filter(mark => mark.words == "Ada")
+  [name] = printed(Story("Ada", 7)).layer("pictures").filter(mark => mark.words == "Ada")
     else panic("expected the name once")
   (low, high) = bounds(name.points(), 0)
   expect high.x - low.x >= 3  // The ticket lies on its side.

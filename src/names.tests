@@ -1,9 +1,8 @@
 // Rule 7, on the finished sheet: whatever name I give is on the ticket, and can't spoil the sheet.
 import ./hyphens { name_space, spells }
 import ./helpers/plane { is_inside }
-import ./helpers/printout { Mark, Printout, on_ticket }
+import ./helpers/printout { Mark, Printout, on_ticket, printed }
 import ./needs
-import ./sheet
 import ./sketch { Frame, vec }
 import ./story { Story }
 import ./wording { Name }
@@ -16,9 +15,7 @@ fn exposed_words(printout: Printout) -> Text {
 // Returns what should be written there. The name's lines are checked here, since it may be broken
 // in more than one way.
 fn words_for(given_name: Str, story: Story, printout: Printout) -> Text {
-  lines = printout.marks
-    .filter(mark => mark.words != "" and mark.points().all(at => is_inside(at, name_space)))
-    .map(mark => mark.words)
+  lines = printout.lines_in(name_space).map(line => line.words)
   expect spells(lines, given_name)
   name = lines.join(" ")
   loan = "Lent {needs.money(story.pence_lent)}"
@@ -37,14 +34,14 @@ test "the printed ticket's end has my name and my note, and nothing about the pu
     "Anne-Marie Cave-Browne-Cave - 3-D",
   )
   story = Story(name, name.size)
-  printout = Printout(sheet.draw(story))
+  printout = printed(story)
   expect exposed_words(printout) == words_for(name, story, printout)
 }
 
 test "any name is on the printed ticket" (name: Name, seed: Int) {
   set_time_limit(120s)
   story = Story(name, seed)
-  printout = Printout(sheet.draw(story))
+  printout = printed(story)
   expect exposed_words(printout) == words_for(story.name, story, printout)
 }
 
@@ -61,8 +58,8 @@ fn is_kept_to_a_name_space(mark: Mark) -> Bool {
 // Returns whether the name changes nothing outside its spaces, and is whole within them.
 fn leaves_the_sheet_alone(name: Name) -> Bool {
   story = Story("Ada", 1)
-  usual = Printout(sheet.draw(story)).marks
-  marks = Printout(sheet.draw(Story { ..story, name: Story(name, 1).name })).marks
+  usual = printed(story).marks
+  marks = printed(Story { ..story, name: Story(name, 1).name }).marks
   is_whole = marks
     .filter(mark => is_kept_to_a_name_space(mark))
     .all(mark => mark.clips.all(clip => mark.points().all(at => is_inside(at, clip[0]))))
@@ -93,7 +90,7 @@ test "any name leaves the rest of the sheet alone" (name: Name) {
 }
 
 test "the caption gives the seed before the name, which could otherwise turn 12 into 21" {
-  printout = Printout(sheet.draw(Story("Ada\u{202e}", 12)))
+  printout = printed(Story("Ada\u{202e}", 12))
   caption = Frame { origin: vec(0, 0) }.stroke("8,213 100,213 100,222 8,222")
   expect printout.words_in(caption) == "Seed 12, for Ada\u{202e}"
 }

@@ -1,6 +1,6 @@
 // Rule 8: what the broker's note says of the shelves or my hat is true of the shop that I fold.
 import ./customer { Hat }
-import ./helpers/printout { Printout, on_floor, on_ticket }
+import ./helpers/printout { Printout, on_floor, on_ticket, printed }
 import ./order { Order }
 import ./preview
 import ./sheet
@@ -22,22 +22,20 @@ fn note_on(printout: Printout) -> Text {
   printout.words_in(on_ticket.stroke("92,42.6 122,42.6 122,74 92,74"))
 }
 
-fn printed(seed: Int) -> Printout { Printout(sheet.draw(Story("Ada Finch", seed))) }
-
 test "when the note says the top shelf, that's where my place is" {
-  printout = printed(7)
+  printout = printed(Story("Ada Finch", 7))
   expect note_on(printout) == "Top shelf, out of the sun. Very small and quiet at noon."
   expect shelves_on(printout)[0].has("for No. 8858")
 }
 
 test "when the note says that my shadow shares with a bishop's, he's on my shelf" {
   (seed, place) = each((6, "for No. 4249"), (72, "for No. 6015"))
-  printout = printed(seed)
+  printout = printed(Story("Ada Finch", seed))
   expect note_on(printout).starts_with("Shares a shelf with a bishop's.")
   expect shelves_on(printout).any(shelf => shelf.has(place) and shelf.has("the bishop"))
 }
 
-fn note_for(seed: Int) -> Text { note_on(printed(seed)) }
+fn note_for(seed: Int) -> Text { note_on(printed(Story("Ada Finch", seed))) }
 
 // The first three have curls or a bun, and the last a bowler.
 test note_for {
@@ -48,7 +46,7 @@ test note_for {
 }
 
 test "a bishop who was already on my shelf stays where he was, and so does everyone else" {
-  printout = printed(18)
+  printout = printed(Story("Ada Finch", 18))
   expect note_on(printout) == "Shares a shelf with a bishop's. Followed me home once."
   expect shelves_on(printout) == [
     ["Mr Singh", "a juggler", "Old Tam"],
@@ -113,8 +111,8 @@ test "the note is true of any hat that I choose" (name: Name, start: Int, hat: H
 
 test "my own note can bring the bishop to a shop that lacks him" {
   note = "Shares a shelf with a bishop's. Hums all night."
-  shelves = shelves_on(Printout(sheet.draw(Order { note }.fill(Story("Ada Finch", 7)))))
-  expect not shelves_on(printed(7)).flatten().has("the bishop")
+  shelves = shelves_on(printed(Order { note }.fill(Story("Ada Finch", 7))))
+  expect not shelves_on(printed(Story("Ada Finch", 7))).flatten().has("the bishop")
   expect shelves.any(shelf => shelf.has("for No. 8858") and shelf.has("the bishop"))
   expect Set.of(shelves.flatten()).size == 12
 }

@@ -4,11 +4,10 @@ import ./chalk { Chalk }
 import ./customer { customers_at }
 import ./hyphens { size_of, spells }
 import ./helpers/plane { distance_to_line, is_inside }
-import ./helpers/printout { Mark, Printout, on_ticket }
+import ./helpers/printout { Mark, Printout, on_ticket, printed, printed_ticket }
 import ./holes
 import ./lettering
 import ./order { Order, Refusal }
-import ./sheet
 import ./sketch { Frame, Stroke, Vec, vec }
 import ./story { Story }
 import ./svg
@@ -27,13 +26,9 @@ fn Slot.edge(self, margin: F64) -> Stroke {
     .stroke("-1,-1 1,-1 1,1 -1,1 z")
 }
 
-// As with a name, a slanted letter or an accent may overhang by 0.6 mm.
-fn Slot.has(self, points: [Vec]) -> Bool {
-  edge = @edge(0.61).map(at => on_ticket.place(at))
-  points.all(at => is_inside(at, edge))
-}
-
-fn Slot.has_line(self, mark: Mark) -> Bool { mark.words != "" and @has(mark.points()) }
+// Returns where the writing may be on the sheet. As with a name, a slanted letter or an accent may
+// overhang by 0.6 mm.
+fn Slot.reach(self) -> Stroke { @edge(0.61).map(at => on_ticket.place(at)) }
 
 fn Slot.story(self, text: Text) -> Story {
   order = match self {
@@ -44,9 +39,7 @@ fn Slot.story(self, text: Text) -> Story {
   order.fill(Story("Ada Finch", 10))
 }
 
-fn Slot.lines(self, story: Story) -> List<Mark> {
-  Printout(svg.placed(on_ticket, ticket.draw(story)).xml()).marks.filter(mark => @has_line(mark))
-}
+fn Slot.lines(self, story: Story) -> List<Mark> { printed_ticket(story).lines_in(@reach()) }
 
 // Returns none if the words are refused as too long.
 pub fn Slot.lines_for(self, text: Text) -> List<Mark>? {
@@ -59,7 +52,9 @@ fn Slot.checked_lines(self, words: Text) -> List<Mark> {
   expect spells(lines.map(line => line.words), words)
   for line in lines {
     expect line.clips.all(clip => line.points().all(at => is_inside(at, clip[0])))
-    if line.kind == :font { expect line.clips.any(clip => @has(clip.flatten())) }
+    if line.kind == :font {
+      expect line.clips.any(clip => clip.flatten().all(at => is_inside(at, @reach())))
+    }
   }
 
   lines
@@ -159,7 +154,7 @@ test breaks_for {
 }
 
 test "a note in the viewer's font leaves the name and the reason in chalk" {
-  marks = Printout(sheet.draw(Slot.note.story("  Tillykke,   Søren <3 "))).marks
+  marks = printed(Slot.note.story("  Tillykke,   Søren <3 ")).marks
   expect marks.filter(mark => mark.kind == :font).map(mark => mark.words).join(" ")
     == "Tillykke, Søren <3"
 }
@@ -173,10 +168,10 @@ test "my words change nothing else on the sheet" {
     "Al" + "\u{308}\u{30a}\u{316}".repeat(120),
     "מזל טוב\u{202e}",
   )
-  usual = Printout(sheet.draw(Story("Ada Finch", 10))).marks
-  marks = Printout(sheet.draw(slot.story(words))).marks
-  expect marks.filter(mark => not slot.has_line(mark))
-    == usual.filter(mark => not slot.has_line(mark))
+  usual = printed(Story("Ada Finch", 10)).marks
+  marks = printed(slot.story(words)).marks
+  expect marks.filter(mark => not mark.is_writing_in(slot.reach()))
+    == usual.filter(mark => not mark.is_writing_in(slot.reach()))
 }
 
 // The shadow's chalk border reaches 2.3 mm past the hole, and the ticket may be 2 mm out of place.

@@ -1,12 +1,7 @@
 // These tests cut up the finished SVG, so they know nothing of how its lines were worked out.
+import ./helpers/printout { printed }
 import ./order { Order }
 import ./sketch { Vec }
-
-fn printed_cuts(page: Str) -> List<Stroke> {
-  (_, some(layer)) = page.cut_text("<g id='cuts'>") else panic("no cuts")
-  (_, some(data)) = layer.cut_text(" d='M") else panic("no path")
-  data.cut('\'').0.split('M').map(text => Frame { origin: vec(0, 0) }.stroke(text))
-}
 
 const cells_per_mm = 4
 const columns = page_width * cells_per_mm
@@ -54,9 +49,9 @@ fn Paper.lift(edit self, start: Int) -> Int {
   size
 }
 
-fn cut_up(page: Str) -> Paper {
+fn cut_up(strokes: [Stroke]) -> Paper {
   var paper = Paper { cells: List.filled(columns * page_height * cells_per_mm, uncut) }
-  for stroke in printed_cuts(page) { paper.cut(stroke) }
+  for stroke in strokes { paper.cut(stroke) }
   for cell in 0..paper.cells.size {
     if paper.lift(cell) > 0 { paper.scraps += 1 }
   }
@@ -69,7 +64,7 @@ fn Paper.scrap_at(self, frame: Frame, at: Vec) -> Int { @cells[cell_at(frame.pla
 test "cutting frees the shop, the ticket, the counter and the basket's middle, and nothing else" {
   set_time_limit(120s)
   story = Order { height: each(100, 60) }.fill(Story("Ada", each(0..12)))
-  paper = cut_up(draw(story))
+  paper = cut_up(printed(story).cuts().all())
   shop = paper.scrap_at(place_of(:shop), vec(5, 50))
   counter = paper.scrap_at(place_of(:counter), vec(5, -5))
   ticket = paper.scrap_at(ticket_place, vec(5, 50))
@@ -89,11 +84,11 @@ test "cutting frees the shop, the ticket, the counter and the basket's middle, a
 
 test "a slip of the knife that frees a crumb is seen, even if it runs from corner to corner" {
   crumb = each("10,10 11,11 10,12 9,11 10,10", "10,10 11,10.4 10.2,11.3 10,10")
-  expect cut_up("<g id='cuts'><path d='M{crumb}'/>").scraps == 2
+  expect cut_up(Frame { origin: vec(0, 0) }.strokes(crumb)).scraps == 2
 }
 
 test "every cut is at least 7 mm from the edge of the paper" {
-  for stroke in printed_cuts(draw(Story("Ada", 1))) {
+  for stroke in printed(Story("Ada", 1)).cuts().all() {
     expect stroke.all(at => 7 <= at.x <= 203 and 7 <= at.y <= 272)
   }
 }

@@ -1,6 +1,10 @@
 // Reads a finished SVG back as marks on paper, so that a test can judge what's really printed. It
 // panics at anything that it doesn't know, since that might change how the marks look.
+import ../sheet
 import ../sketch { Frame, Stroke, Vec, vec }
+import ../story { Story }
+import ../svg
+import ../ticket
 import ./plane { is_inside, middle }
 
 // Where the floor's and the ticket's own measurements start, as they lie on the sheet.
@@ -54,6 +58,13 @@ pub fn Printout.new(picture: Str) -> Printout {
 
   if groups.size != 1 { panic("a group isn't closed") }
   Printout { marks }
+}
+
+pub fn printed(story: Story) -> Printout { Printout(sheet.draw(story)) }
+
+// This is quicker than the whole sheet. The ticket lies where it does there.
+pub fn printed_ticket(story: Story) -> Printout {
+  Printout(svg.placed(on_ticket, ticket.draw(story)).xml())
 }
 
 fn parse_tag(source: Str) -> Tag {
@@ -164,18 +175,37 @@ fn Group.text(self, tag: Tag) -> Mark {
 
 pub fn Printout.layer(self, id: Str) -> List<Mark> { @marks.filter(mark => mark.layer == id) }
 
+// Two cuts go round the customer, and stop short of each other at the heels.
+pub data Cuts { pieces: List<Stroke>, around: Stroke, between_legs: Stroke, basket: Stroke }
+
+pub fn Printout.cuts(self) -> Cuts {
+  [shop, counter, slider, around, between_legs, basket] =
+    @layer("cuts")[0].strokes else panic("expected six cuts")
+  Cuts { pieces: [shop, counter, slider], around, between_legs, basket }
+}
+
+pub fn Cuts.all(self) -> List<Stroke> { @pieces + [@around, @between_legs, @basket] }
+
+// Returns the edge of the hole that the customer leaves.
+pub fn Cuts.shadow(self) -> Stroke { @around + @between_legs.reversed() }
+
 pub fn Printout.without_words(self) -> Printout {
   Printout { marks: @marks.filter(mark => mark.words == "") }
 }
 
 pub fn Mark.points(self) -> List<Vec> { @strokes.flat_map(stroke => stroke) }
 
-// Returns the lines of writing that are wholly inside a shape, joined by spaces.
+pub fn Mark.is_writing_in(self, edge: [Vec]) -> Bool {
+  @words != "" and @points().all(at => is_inside(at, edge))
+}
+
+// Returns the lines of writing that are wholly inside a shape.
+pub fn Printout.lines_in(self, edge: [Vec]) -> List<Mark> {
+  @marks.filter(mark => mark.is_writing_in(edge))
+}
+
 pub fn Printout.words_in(self, edge: [Vec]) -> Text {
-  @marks
-    .filter(mark => mark.words != "" and mark.points().all(at => is_inside(at, edge)))
-    .map(mark => mark.words)
-    .join(" ")
+  @lines_in(edge).map(line => line.words).join(" ")
 }
 
 test "a mark is read with its groups' moves, label, layer and clip" {
