@@ -1,8 +1,7 @@
 // Rules 7 and 10: my name and my words keep the characters that I gave.
 import unicode
-import ./hyphens { lines_of }
+import ./helpers/writing { Slot, lines_of }
 import ./order { Order }
-import ./own_words { Slot }
 import ./story { Story }
 import ./wording
 

@@ -1,27 +1,9 @@
 // How a name is broken into lines on the ticket, and how large that lets it be.
-import unicode
-import ./helpers/plane { bounds }
-import ./helpers/printout { Mark, Printout, on_ticket, printed_ticket }
+import ./helpers/printout { Printout }
+import ./helpers/writing { lines_of, size_of, spells, width_of }
 import ./lettering
 import ./sketch { Frame, vec }
-import ./story { Story }
 import ./wording { Name }
-
-// The name's place on the ticket. Nothing else is in it.
-pub const name_space = on_ticket.stroke("95,26.8 120,26.8 120,38.7 95,38.7")
-
-// Returns the name's lines, from the top down.
-pub fn lines_of(name: Name) -> List<Mark> { printed_ticket(Story(name, 7)).lines_in(name_space) }
-
-// Returns the height of a capital. A chalk line's ink is compared with that of a large copy.
-pub fn size_of(line: Mark) -> F64 {
-  if line.kind == :font { return line.size }
-  [large] = Printout(lettering.write(Frame { origin: vec(0, 0) }, line.words, 100).xml()).marks
-    else panic("expected one line")
-  (low, high) = bounds(line.points(), 0)
-  (left, right) = bounds(large.points(), 0)
-  100 * (high.y - low.y) / (right.x - left.x)  // The ticket lies on its side.
-}
 
 fn written(name: Name) -> (List<Text>, Text) {
   lines = lines_of(name)
@@ -32,26 +14,6 @@ test written {
   "Mia Montgomery-Richardson"      => (["Mia Montgomery-", "Richardson"], "2.36")
   "Featherstonehaugh-Cholmondeley" => (["Featherstonehaugh-", "Cholmondeley"], "2.05")
   "Phoebe Waller-Bridge"           => (["Phoebe", "Waller-Bridge"], "2.94")
-}
-
-// Whether the lines are the whole name, in order. Each break has to take the place of a space, or
-// come after a hyphen that's between letters. An accent or a vowel sign is part of its letter.
-pub fn spells(lines: [Text], name: Str) -> Bool {
-  var rest = name
-  for i, line in lines {
-    rest = rest.strip_prefix(line) else return false
-    if i == lines.size - 1 { break }
-    if rest.strip_prefix(" ") is some(next) {
-      rest = next
-    } else {
-      before = (line.strip_suffix("-") else return false).char_list()
-        .last_where(c => not unicode.category(c).label.starts_with("M"))
-      sides = [before, rest.char_list().first()]
-      if not sides.all(side => side is some(c) and unicode.is_letter(c)) { return false }
-    }
-  }
-
-  rest == ""
 }
 
 table Part  | spelling: Str       | starts_with_letter: Bool | ends_with_letter: Bool {
@@ -103,8 +65,7 @@ fn layouts(first: Part, more: MoreParts, is_in_font: Bool, at_hyphens: Bool) -> 
 fn largest_size(layouts: [List<Text>]) -> F64 {
   var size: F64 = 3.4
   while not layouts.any(lines => {
-    F64(lines.size) * 1.65 * size <= 10.4
-      and lines.all(line => lettering.width_of(line) * size <= 23)
+    F64(lines.size) * 1.65 * size <= 10.4 and lines.all(line => width_of(line) * size <= 23)
   }) {
     size *= 0.93
   }

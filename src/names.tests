@@ -1,7 +1,7 @@
 // Rule 7, on the finished sheet: whatever name I give is on the ticket, and can't spoil the sheet.
-import ./hyphens { name_space, spells }
 import ./helpers/plane { is_inside }
 import ./helpers/printout { Mark, Printout, on_ticket, printed }
+import ./helpers/writing { name_space, spells }
 import ./needs
 import ./sketch { Frame, vec }
 import ./story { Story }

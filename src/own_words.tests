@@ -2,49 +2,16 @@
 // mm tall, or I'm refused.
 import ./chalk { Chalk }
 import ./customer { customers_at }
-import ./hyphens { size_of, spells }
 import ./helpers/plane { distance_to_line, is_inside }
-import ./helpers/printout { Mark, Printout, on_ticket, printed, printed_ticket }
+import ./helpers/printout { Mark, Printout, on_ticket, printed }
+import ./helpers/writing { Slot, size_of, spells, width_of }
 import ./holes
-import ./lettering
-import ./order { Order, Refusal }
-import ./sketch { Frame, Stroke, Vec, vec }
+import ./order { Refusal }
+import ./sketch { vec }
 import ./story { Story }
 import ./svg
 import ./ticket
 import ./wording { Name }
-
-// These are the spaces and sizes that the broker's note and the reason have always had.
-pub table Slot | center: Vec      | width: F64 | height: F64 | largest: F64 {
-  note         | vec(107.5, 58.2) | 22.5       | 30          | 2.8
-  why          | vec(79, 56.6)    | 17         | 12          | 2
-}
-
-// Returns the edge of the space, in the ticket's own measurements.
-fn Slot.edge(self, margin: F64) -> Stroke {
-  Frame { origin: @center }.scaled(@width / 2 + margin, @height / 2 + margin)
-    .stroke("-1,-1 1,-1 1,1 -1,1 z")
-}
-
-// Returns where the writing may be on the sheet. As with a name, a slanted letter or an accent may
-// overhang by 0.6 mm.
-fn Slot.reach(self) -> Stroke { @edge(0.61).map(at => on_ticket.place(at)) }
-
-fn Slot.story(self, text: Text) -> Story {
-  order = match self {
-    :note => Order { note: text }
-    :why => Order { why: text }
-  }
-
-  order.fill(Story("Ada Finch", 10))
-}
-
-fn Slot.lines(self, story: Story) -> List<Mark> { printed_ticket(story).lines_in(@reach()) }
-
-// Returns none if the words are refused as too long.
-pub fn Slot.lines_for(self, text: Text) -> List<Mark>? {
-  @lines(@story(text) catch Refusal { fault: :too_long, .. } { return none })
-}
 
 // Returns the lines that some words are written in, having checked them.
 fn Slot.checked_lines(self, words: Text) -> List<Mark> {
@@ -80,7 +47,7 @@ fn Slot.has_room_for(self, pieces: [Text]) -> Bool {
   for end in 1..=pieces.size {
     starts = List
       .filled_by(end, start => start)
-      .filter(start => lettering.width_of(pieces[start..end].join("")) * 1.6 <= @width)
+      .filter(start => width_of(pieces[start..end].join("")) * 1.6 <= @width)
     fewest_lines.push(1 + (starts.map(start => fewest_lines[start]).min() else return false))
   }
 
