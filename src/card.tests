@@ -1,6 +1,6 @@
 // Rules 3 and 4, in real card. These tests fold the finished sheet along its printed lines, with
 // the middle of the card where thin paper would be, and half of its thickness on either side.
-import ./folding { Extent, Model, Spot, any_shop, spot }
+import ./helpers/folded { Extent, Model, Spot, any_shop, spot }
 import ./helpers/plane { box, is_inside, middle }
 import ./helpers/printout { on_floor, printed }
 import ./sketch { Frame, vec }

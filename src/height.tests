@@ -1,7 +1,8 @@
 // Rule 14, on the finished pictures: my customer is as tall as I asked, and nothing changes but
 // them and their shadow.
 import ./chalk { Chalk }
-import ./customer { Height, size_within, upright }
+import ./customer { Height }
+import ./helpers/customers { size_within, upright }
 import ./helpers/printout { Cuts, Mark, Printout, on_floor, on_ticket, printed }
 import ./order { Order }
 import ./preview

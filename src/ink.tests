@@ -1,5 +1,6 @@
 // Rule 2, on the finished sheet. These tests lay the printed holes over the printed ticket.
-import ./customer { Customer, Height, customers_at, every_customer }
+import ./customer { Customer, Height }
+import ./helpers/customers { customers_at, every_customer }
 import ./helpers/plane { bounds, is_inside }
 import ./helpers/printout { Printout, on_floor, on_ticket, printed }
 import ./helpers/raster { Raster }

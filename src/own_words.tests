@@ -1,7 +1,7 @@
 // Rule 10, on the drawn ticket: my words are whole, in order, inside their space and at least 1.6
 // mm tall, or I'm refused.
 import ./chalk { Chalk }
-import ./customer { customers_at }
+import ./helpers/customers { customers_at }
 import ./helpers/plane { distance_to_line, is_inside }
 import ./helpers/printout { Mark, Printout, on_ticket, printed }
 import ./helpers/writing { Slot, size_of, spells, width_of }
