@@ -23,19 +23,26 @@ fn words_for(given_name: Str, story: Story, printout: Printout) -> Text {
 }
 
 test "the printed ticket's end has my name and my note, and nothing about the purchase" {
+  set_time_limit(120s)
   name: Name = each(
     "Ada Finch",
     "Zoë O'Neill",
     "Al & \"Bo\" (twins!?); &amp;",
+    "影 <b>&",
     "影 <b>&amp; \"]]>",
     "</text></g><g id='cuts'>",
     "Wolfeschlegelsteinhausenbergerdorff",
     "María del Rosario Cayetana Fitz-James Stuart y de Silva",
     "Anne-Marie Cave-Browne-Cave - 3-D",
   )
-  story = Story(name, name.size)
+  story = Story(name, each(name.size, 0, 1, 2, 3, 4, 5, 6, 7))
   printout = printed(story)
   expect exposed_words(printout) == words_for(name, story, printout)
+
+  // A line that strayed over the end's edge isn't among those words. The purchase is named just
+  // once, and ticket.tests finds that in the basket.
+  all_lines = printout.marks.filter(mark => mark.words != "").map(mark => mark.words)
+  expect all_lines.join(" ").count(story.need.purchase) == 1
 }
 
 test "any name is on the printed ticket" (name: Name, seed: Int) {
