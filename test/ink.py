@@ -2,28 +2,21 @@
 """Draws real sheets with Chromium, and looks through each hole at the ink on the ticket."""
 import os
 import re
-import shutil
 import struct
 import subprocess
-import sys
 import xml.etree.ElementTree as xml
 import zlib
+
+import chromium
 
 PIXELS_PER_MM = 96 / 25.4
 TRAVEL = 43
 SVG = "{http://www.w3.org/2000/svg}"
 
 
-def chromium(sheet, *options):
-    return subprocess.run(
-        ["chromium", "--headless", "--no-sandbox", "--disable-gpu", "--user-data-dir=profile",
-         *options, "file://" + os.path.abspath(sheet)],
-        check=True, capture_output=True, timeout=120).stdout.decode()
-
-
 def render(sheet):
     """Returns a function that gives the brightness, from 0 to 255, at a point of the sheet."""
-    chromium(sheet, "--window-size=820,1000", "--screenshot=sheet.png")
+    chromium.run(sheet, "--window-size=820,1000", "--screenshot=sheet.png")
     png, at, packed = open("sheet.png", "rb").read(), 8, b""
     while at < len(png):
         size, kind = struct.unpack(">I4s", png[at:at + 8])
@@ -125,18 +118,17 @@ def check_capitals_in_a_font():
     sheets.append(draw("Ada", 1, "--note", "øøøøøø øøøøøøøøøøøø " * 11))
     sizes = [float(scale) * float(size) for scale, size in re.findall(
         r"matrix\(([\d.]+) [^>]*>\s*<text [^>]*font-size='(\d+)'", "".join(sheets))]
-    open("capital.html", "w").write("""<body><script>
+    capital = chromium.ask("""
         const pen = document.createElement("canvas").getContext("2d");
         pen.font = "1000px sans-serif";
-        document.body.textContent = pen.measureText("H").actualBoundingBoxAscent / 1000;
-        </script>""")
-    capital = float(re.search(r"<body>([\d.]+)", chromium("capital.html", "--dump-dom"))[1])
+        return pen.measureText("H").actualBoundingBoxAscent / 1000;
+        """)
     assert min(sizes) * capital >= 1.6, f"a capital is {min(sizes) * capital} mm tall ({capital})"
 
 
 def check_inkless_names_are_refused():
     """Asks Chromium which characters leave no ink, and gives each of them as a name."""
-    open("inkless.html", "w").write(r"""<body><script>
+    codes = chromium.ask(r"""
         const pen = document.createElement("canvas").getContext("2d"), inkless = [];
         pen.font = "26px sans-serif";
         for (let code = 1; code < 0x20000; code++) {
@@ -145,10 +137,9 @@ def check_inkless_names_are_refused():
           const ink = pen.measureText(c);
           if (ink.actualBoundingBoxAscent + ink.actualBoundingBoxDescent <= 0) inkless.push(code);
         }
-        document.body.textContent = inkless.join(" ");
-        </script>""")
-    codes = re.search(r"<body>([\d ]+)", chromium("inkless.html", "--dump-dom"))[1].split()
-    inkless = [chr(int(code)) for code in codes]
+        return inkless;
+        """)
+    inkless = [chr(code) for code in codes]
     assert " " in inkless and "A" not in inkless
 
     def is_refused(name):
@@ -158,9 +149,13 @@ def check_inkless_names_are_refused():
     assert not accepted, f"these names print nothing: {accepted!a}"
 
 
-if not shutil.which("chromium"):
-    open(os.environ["SKIP_FILE"], "w").write("Chromium isn't installed")
-    sys.exit(0)
+def check_prints_on_one_page(name):
+    draw(name, 1)
+    chromium.run("sheet.svg", "--print-to-pdf=sheet.pdf")
+    assert open("sheet.pdf", "rb").read().count(b"/MediaBox") == 1, "the sheet isn't one page"
+
+
+chromium.skip_unless_installed()
 
 for seed in range(4):
     check(seed)
@@ -174,6 +169,4 @@ check_words_stay_in_their_spaces(PILED)
 check_capitals_in_a_font()
 check_name_stays_in_its_spaces(PILED)
 check_inkless_names_are_refused()
-
-chromium("sheet.svg", "--print-to-pdf=sheet.pdf")
-assert open("sheet.pdf", "rb").read().count(b"/MediaBox") == 1, "the sheet isn't one page"
+check_prints_on_one_page(PILED)

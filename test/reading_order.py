@@ -1,15 +1,13 @@
 #!/usr/bin/env python3
 """Asks Chromium where each character of a name, a note or a reason lands, when it's in a font."""
 import html
-import json
 import os
 import random
-import re
-import shutil
 import subprocess
-import sys
 import unicodedata
 import xml.etree.ElementTree as xml
+
+import chromium
 
 SVG = "{http://www.w3.org/2000/svg}"
 SCRIPT = r"""
@@ -44,7 +42,7 @@ function usual(text, lines) {
   }));
 }
 
-const spaces = [...document.querySelectorAll("svg")].map(space => {
+return [...document.querySelectorAll("svg")].map(space => {
   const texts = [...space.querySelectorAll("text")];
   const usualLines = usual(space.dataset.text, texts.map(text => text.getAttribute("aria-label")));
   return texts.map((text, row) => {
@@ -59,7 +57,6 @@ const spaces = [...document.querySelectorAll("svg")].map(space => {
     };
   });
 });
-document.body.textContent = JSON.stringify(spaces);
 """
 
 
@@ -87,18 +84,10 @@ def as_reason(text):
 
 def lay_out(spaces):
     """Returns the lines in each space, with their characters from left to right."""
-    with open("names.html", "w", encoding="utf-8") as page:
-        page.write(f"<meta charset=utf-8><body>{''.join(spaces)}<script>{SCRIPT}</script>")
-    shown = subprocess.run(
-        ["chromium", "--headless", "--no-sandbox", "--disable-gpu", "--user-data-dir=profile",
-         "--dump-dom", "file://" + os.path.abspath("names.html")],
-        check=True, capture_output=True, timeout=120).stdout.decode()
-    return json.loads(html.unescape(re.search(r"<body>(.*?)</body>", shown, re.S)[1]))
+    return chromium.ask(SCRIPT, body="".join(spaces))
 
 
-if not shutil.which("chromium"):
-    open(os.environ["SKIP_FILE"], "w").write("Chromium isn't installed")
-    sys.exit(0)
+chromium.skip_unless_installed()
 
 xml.register_namespace("", SVG[1:-1])
 

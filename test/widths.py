@@ -1,14 +1,11 @@
 #!/usr/bin/env python3
 """Asks Chromium how wide each line in a font is drawn, and how wide it would be by itself."""
-import html
-import json
 import os
 import random
-import re
-import shutil
 import subprocess
-import sys
 import xml.etree.ElementTree as xml
+
+import chromium
 
 SVG = "{http://www.w3.org/2000/svg}"
 ROOM = {"name": 23, "caption": 88, "note": 22.5, "reason": 17}
@@ -21,13 +18,8 @@ function widthOf(line, family) {
 
 const family = "Arial, 'Liberation Sans'";
 const hasFont = widthOf("il", family + ", monospace") != widthOf("il", "monospace");
-document.body.textContent = JSON.stringify(hasFont ? lines.map(line => widthOf(line, family)) : null);
+return hasFont ? given.map(line => widthOf(line, family)) : null;
 """
-
-
-def skip(why):
-    open(os.environ["SKIP_FILE"], "w").write(why)
-    sys.exit(0)
 
 
 def lines_of(name, *options):
@@ -45,16 +37,9 @@ def lines_of(name, *options):
 
 def check(lines):
     """Each line is within 15% of its own width, or else has all the room that there is."""
-    with open("widths.html", "w") as page:
-        texts = json.dumps([line[0] for line in lines]).replace("<", "\\u003c")
-        page.write(f"<body><script>const lines = {texts};{SCRIPT}</script>")
-    shown = subprocess.run(
-        ["chromium", "--headless", "--no-sandbox", "--disable-gpu", "--user-data-dir=profile",
-         "--dump-dom", "file://" + os.path.abspath("widths.html")],
-        check=True, capture_output=True, timeout=120).stdout.decode()
-    widths = json.loads(html.unescape(re.search(r"<body>(.*?)</body>", shown, re.S)[1]))
+    widths = chromium.ask(SCRIPT, given=[line[0] for line in lines])
     if widths is None:
-        skip("neither Arial nor Liberation Sans is installed")
+        chromium.skip("neither Arial nor Liberation Sans is installed")
 
     wrong = []
     for (text, room, drawn, size), width in zip(lines, widths, strict=True):
@@ -65,8 +50,7 @@ def check(lines):
     assert not wrong, f"{len(wrong)} of {len(lines)} lines are out of shape: {wrong[:5]}"
 
 
-if not shutil.which("chromium"):
-    skip("Chromium isn't installed")
+chromium.skip_unless_installed()
 
 check(lines_of("François Lilli", "--note", "“It is ill”"))
 
