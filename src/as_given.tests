@@ -1,4 +1,4 @@
-// Rules 7 and 10: my name and my words keep the characters that I gave.
+// Rule 7: my name and my words keep the characters that I gave.
 import unicode
 import ./helpers/writing { Slot, lines_of }
 import ./order { Order }

@@ -1,4 +1,4 @@
-// Rule 14, on the finished pictures: my customer is as tall as I asked, and nothing changes but
+// Rule 11, on the finished pictures: my customer is as tall as I asked, and nothing changes but
 // them and their shadow.
 import ./chalk { Chalk }
 import ./customer { Height }

@@ -4,8 +4,8 @@ import ./wording { Name }
 
 fn with_tool(scene: fn()) { scenarios.run(main, autostart: false, scene) }
 
-// Returns why a command line is refused, having checked that it prints and saves nothing, and that
-// its story is refused too.
+// Returns why a command line is refused, having checked that it keeps rule 10, and that its story
+// is refused too.
 fn refusal_of(arguments: Str) -> Text {
   write_file("old.svg", "as it was")
   refused = run_command(arguments)

@@ -1,4 +1,4 @@
-// Rule 10, on the drawn ticket: my words are whole, in order, inside their space and at least 1.6
+// Rule 7, on the drawn ticket: my words are whole, in order, inside their space and at least 1.6
 // mm tall, or I'm refused.
 import ./chalk { Chalk }
 import ./helpers/customers { customers_at }
